@@ -1,0 +1,73 @@
+// A school seen from the side, and the plan that it's drawn in.
+import ./grid { Grid, Spot }
+
+// The cells of a tall door share one number.
+pub type Door = Size
+
+pub type Tile =
+  | air
+  | wall
+  | grille  // a wall that lets the sound through
+  | floor
+  | door(Door)
+  | gate
+
+pub type School {
+  pub readonly tiles: Grid<Tile>,
+  pub readonly bell: Spot,
+  pub readonly start: Spot,
+  pub readonly doors_left_open: Set<Door>,
+} where tiles.at(bell.x, bell.y) == :air and tiles.at(start.x, start.y) == :air
+
+pub type PlanError = ragged | unknown_mark(Char) | needs_one(Char)
+
+// Returns none outside the school.
+pub fn School.tile(self, spot: Spot) -> Tile? { @tiles.at(spot.x, spot.y) }
+
+// Reads a plan, which has one character for each cell:
+//
+//     .  air         #  wall         :  grille       =  floor
+//     D  shut door   d  open door    B  the bell     @  the start     G  the gate
+pub fn School.parse(plan: Str) -> School {
+  marks = plan.lines().map(line => line.char_list())
+  if marks.any(row => row.size != marks[0].size) { fail PlanError.ragged }
+
+  var tiles = Grid<Tile> { rows: [] }, doors_left_open = Set<Door>(), door_count: Size = 0
+  for y, row in marks {
+    var cells = List<Tile>()
+    for x, mark in row {
+      cells.push(match mark {
+        '.' | 'B' | '@' => :air
+        '#' => :wall
+        ':' => :grille
+        '=' => :floor
+        'G' => :gate
+        'D' | 'd' if tiles.at(x, y - 1) is some(:door(above)) => :door(above)
+        'D' | 'd' => {
+          door_count += 1
+          if mark == 'd' { doors_left_open.add(door_count) }
+          :door(door_count)
+        }
+        else => fail PlanError.unknown_mark(mark)
+      })
+    }
+
+    tiles.rows.push(cells)
+  }
+
+  bell = find_only(marks, 'B')
+  start = find_only(marks, '@')
+  School { tiles, bell, start, doors_left_open }
+}
+
+fn find_only(marks: [List<Char>], wanted: Char) -> Spot {
+  var found = List<Spot>()
+  for y, row in marks {
+    for x, mark in row {
+      if mark == wanted { found.push(Spot { x, y }) }
+    }
+  }
+
+  [spot] = found else fail PlanError.needs_one(wanted)
+  spot
+}
