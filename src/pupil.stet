@@ -1,0 +1,73 @@
+// The player's body, which fills one cell, and how it moves.
+import ./grid { Spot, Unit }
+import ./world { World }
+
+// Distances are in twentieths of a cell, and speeds in those per tick. No speed is over a cell per
+// tick, so nothing can be skipped over.
+const cell = 20
+const run_speed = 8
+const jump_speed = 9  // clears two cells
+const fall_speed = 15
+
+// A jump still counts if it's this many ticks late off a ledge, or early for a landing.
+const grace_ticks = 3
+
+type Offset = Int where 0 <= it < cell
+type Speed = Int where -cell <= it <= cell
+type Grace = Int where 0 <= it <= grace_ticks + 1
+
+// `heading` is -1 for left and 1 for right.
+pub data Controls { heading: Unit = 0, jumps: Bool = false }
+
+pub type Pupil {
+  pub readonly at: Spot,
+  across: Offset = cell / 2,  // from the cell's left edge
+  height: Offset = 0,         // from its bottom
+  rise: Speed = 0,
+  footing: Grace = 0,  // ticks left in which a jump is possible
+  wish: Grace = 0,     // ticks left in which one is wanted
+}
+
+pub fn Pupil.new(at: Spot) -> Pupil { Pupil { at } }
+
+pub fn Pupil.is_standing(self, world: World) -> Bool {
+  @height == 0 and @rise <= 0 and not world.is_open(@at.step(:down))
+}
+
+// Moves on by one tick.
+pub fn Pupil.step(edit self, world: World, controls: Controls) {
+  @take_off(world, controls.jumps)
+  @move_across(world, controls.heading * run_speed)
+  if not @is_standing(world) { @fly(world) }
+}
+
+fn Pupil.take_off(edit self, world: World, jumps: Bool) {
+  @footing = if @is_standing(world) { grace_ticks + 1 } else { max(@footing - 1, 0) }
+  @wish = if jumps { grace_ticks + 1 } else { max(@wish - 1, 0) }
+  if @footing > 0 and @wish > 0 { (@rise, @footing, @wish) = (jump_speed, 0, 0) }
+}
+
+fn Pupil.move_across(edit self, world: World, speed: Speed) {
+  across = @across + speed
+  next = @at.step(if speed > 0 { :right } else { :left })
+  if 0 <= across < cell or not world.is_open(next) {
+    @across = across.clamp(0, cell - 1)
+  } else {
+    (@at, @across) = (next, across.floor_mod(cell))
+  }
+}
+
+fn Pupil.fly(edit self, world: World) {
+  height = @height + @rise
+  next = @at.step(if height > 0 { :up } else { :down })
+  @rise = max(@rise - 1, -fall_speed)
+  if 0 <= height < cell {
+    @height = height
+  } else if world.is_open(next) {
+    (@at, @height) = (next, height.floor_mod(cell))
+  } else {
+    (@height, @rise) = (height.clamp(0, cell - 1), 0)
+  }
+
+  if @is_standing(world) { @rise = 0 }
+}
