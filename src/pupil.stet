@@ -1,19 +1,23 @@
 // The player's body, which fills one cell, and how it moves.
 import ./grid { Spot, Unit }
+import ./ring { straight_ticks }
 import ./world { World }
 
 // Distances are in twentieths of a cell, and speeds in those per tick. No speed is over a cell per
 // tick, so nothing can be skipped over.
 const cell = 20
 const run_speed = 8
-const jump_speed = 9  // clears two cells
+const jump_speed = 9     // clears two cells
+const bounce_speed = 15  // clears six
 const fall_speed = 15
+const carry_speed = cell / straight_ticks  // just what keeps up with a ring
 
 // A jump still counts if it's this many ticks late off a ledge, or early for a landing.
 const grace_ticks = 3
 
 type Offset = Int where 0 <= it < cell
 type Speed = Int where -cell <= it <= cell
+type Rise = Int where -fall_speed <= it <= bounce_speed
 type Grace = Int where 0 <= it <= grace_ticks + 1
 
 // `heading` is -1 for left and 1 for right.
@@ -23,9 +27,10 @@ pub type Pupil {
   pub readonly at: Spot,
   across: Offset = cell / 2,  // from the cell's left edge
   height: Offset = 0,         // from its bottom
-  rise: Speed = 0,
-  footing: Grace = 0,  // ticks left in which a jump is possible
-  wish: Grace = 0,     // ticks left in which one is wanted
+  rise: Rise = 0,
+  footing: Grace = 0,         // ticks left in which a jump is possible
+  spring: Rise = jump_speed,  // how fast that jump would be
+  wish: Grace = 0,            // ticks left in which one is wanted
 }
 
 pub fn Pupil.new(at: Spot) -> Pupil { Pupil { at } }
@@ -37,14 +42,32 @@ pub fn Pupil.is_standing(self, world: World) -> Bool {
 // Moves on by one tick.
 pub fn Pupil.step(edit self, world: World, controls: Controls) {
   @take_off(world, controls.jumps)
-  @move_across(world, controls.heading * run_speed)
-  if not @is_standing(world) { @fly(world) }
+  (drift_x, drift_y) = @drift(world)
+  @move_across(world, controls.heading * run_speed + drift_x * carry_speed)
+  if not @is_standing(world) { @fly(world, @rise - drift_y * carry_speed) }
+}
+
+// The way that a ring is carrying the pupil. It can't shift anyone who has their feet down.
+fn Pupil.drift(self, world: World) -> (Unit, Unit) {
+  if @is_standing(world) { return (0, 0) }
+  touch = world.touch(@at) else return (0, 0)
+  (touch.way.dx, touch.way.dy)
+}
+
+fn Pupil.is_over_jelly(self, world: World) -> Bool {
+  world.stuff(@at.step(:down)) is :jelly_floor | :jelly_wall
 }
 
 fn Pupil.take_off(edit self, world: World, jumps: Bool) {
-  @footing = if @is_standing(world) { grace_ticks + 1 } else { max(@footing - 1, 0) }
+  if @is_standing(world) {
+    @footing = grace_ticks + 1
+    @spring = if @is_over_jelly(world) { bounce_speed } else { jump_speed }
+  } else {
+    @footing = max(@footing - 1, 0)
+  }
+
   @wish = if jumps { grace_ticks + 1 } else { max(@wish - 1, 0) }
-  if @footing > 0 and @wish > 0 { (@rise, @footing, @wish) = (jump_speed, 0, 0) }
+  if @footing > 0 and @wish > 0 { (@rise, @footing, @wish) = (@spring, 0, 0) }
 }
 
 fn Pupil.move_across(edit self, world: World, speed: Speed) {
@@ -57,8 +80,8 @@ fn Pupil.move_across(edit self, world: World, speed: Speed) {
   }
 }
 
-fn Pupil.fly(edit self, world: World) {
-  height = @height + @rise
+fn Pupil.fly(edit self, world: World, climb: Speed) {
+  height = @height + climb
   next = @at.step(if height > 0 { :up } else { :down })
   @rise = max(@rise - 1, -fall_speed)
   if 0 <= height < cell {
@@ -69,5 +92,7 @@ fn Pupil.fly(edit self, world: World) {
     (@height, @rise) = (height.clamp(0, cell - 1), 0)
   }
 
-  if @is_standing(world) { @rise = 0 }
+  if @is_standing(world) {
+    (@rise, @footing) = (if @is_over_jelly(world) { bounce_speed } else { 0 }, 0)
+  }
 }

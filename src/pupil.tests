@@ -72,3 +72,51 @@ test "a jump that's pressed just before landing isn't lost" {
   _ = scene.play(jump) + scene.play(wait, 3)
   expect scene.pupil.rise > 0
 }
+
+// An empty hall, with its bell at the left end and the pupil ten cells from it. Each ring gets to
+// the pupil 40 ticks after its stroke, and to the floor below at 42.
+fn hall() -> Scene {
+  air = ".".repeat(60)
+  ground = "B.........@".pad_end(60, '.')
+  Scene.new([air, air, air, air, air, air, air, air, ground, "=".repeat(60)])
+}
+
+test "a ring leaves alone someone who stands still" {
+  var scene = hall()
+  start = scene.pupil.at
+  expect scene.play(wait, 200).all(spot => spot == start)
+}
+
+test "a jump off jelly rises six cells" {
+  var scene = hall()
+  _ = scene.play(wait, 44)
+  trail = scene.play(jump) + scene.play(wait, 25)
+  expect trail.map(spot => 8 - spot.y).max() == 6
+}
+
+test "landing on jelly bounces with no key pressed" {
+  var scene = hall()
+  _ = scene.play(wait, 32) + scene.play(jump)
+  expect scene.play(wait, 40).map(spot => 8 - spot.y).max() == 6
+}
+
+test "a ring carries a jump along at its own speed" {
+  var scene = hall()
+  _ = scene.play(wait, 52) + scene.play(jump)
+  expect scene.play(wait, 119).last()?.x == 10 + 120 / straight_ticks
+}
+
+test "a ring that's going up lifts a jump" {
+  var scene = Scene.new([".", ".", ".", ".", ".", ".", ".", ".", ".", ".", ".", "@", ":", "B"])
+  _ = scene.play(wait, 24) + scene.play(jump)
+  expect scene.play(wait, 30).any(spot => 11 - spot.y > 6)
+}
+
+test "a runner outruns a ring" {
+  var scene = hall()
+  _ = scene.play(wait, 36)
+  for _ in 0..100 {
+    _ = scene.play(run)
+    expect scene.world.touch(scene.pupil.at) is none
+  }
+}
