@@ -7,6 +7,7 @@ import ./world { World }
 // tick, so nothing can be skipped over.
 const cell = 20
 const run_speed = 8
+const squeeze_speed = 3
 const jump_speed = 9     // clears two cells
 const bounce_speed = 15  // clears six
 const fall_speed = 15
@@ -25,6 +26,8 @@ pub data Controls { heading: Unit = 0, jumps: Bool = false }
 
 pub type Pupil {
   pub readonly at: Spot,
+  // While the pupil is inside a wall, this is the last open cell that they were in.
+  pub readonly entered_from: Spot? = none,
   across: Offset = cell / 2,  // from the cell's left edge
   height: Offset = 0,         // from its bottom
   rise: Rise = 0,
@@ -39,12 +42,52 @@ pub fn Pupil.is_standing(self, world: World) -> Bool {
   @height == 0 and @rise <= 0 and not world.is_open(@at.step(:down))
 }
 
+// The pupil is in the open, or else in a wall, with an open cell on the same row to go back to.
+pub spec fn has_room(pupil: Pupil, world: World) -> Bool {
+  side = pupil.entered_from else return world.is_open(pupil.at)
+  world.is_open(side) and side.y == pupil.at.y and not world.is_open(pupil.at)
+}
+
+pub fn Pupil.is_caught(self, world: World) -> Bool { world.stuff(@at) == :hard }
+
 // Moves on by one tick.
 pub fn Pupil.step(edit self, world: World, controls: Controls) {
+  proved require has_room(self, world)
+
+  claim has_room(self, world) and world.stuff(@at) != :hard
+
+  // A wall that hardens puts the pupil back where they came in.
+  claim if world.stuff(old @at) == :hard { some(@at) == old @entered_from }
+  claim if not world.is_open(@at) {
+    @entered_from == if world.is_open(old @at) { some(old @at) } else { old @entered_from }
+  }
+
+  // Otherwise they move at most one cell across and then one up or down, through nothing hard.
+  claim if world.stuff(old @at) != :hard {
+    -1 <= @at.x - old @at.x <= 1
+      and -1 <= @at.y - old @at.y <= 1
+      and world.stuff(Spot { x: @at.x, y: old @at.y }) != :hard
+  }
+
+  if @entered_from is some(side) {
+    if @is_caught(world) {
+      self = Pupil.new(side)
+    } else {
+      @move_across(world, controls.heading, controls.heading * squeeze_speed)
+    }
+
+    return
+  }
+
   @take_off(world, controls.jumps)
   (drift_x, drift_y) = @drift(world)
-  @move_across(world, controls.heading * run_speed + drift_x * carry_speed)
-  if not @is_standing(world) { @fly(world, @rise - drift_y * carry_speed) }
+  @move_across(world, controls.heading, controls.heading * run_speed + drift_x * carry_speed)
+  if @entered_from is not none {
+    // The jelly grips whoever is in it, so they don't fall.
+    (@rise, @footing, @wish) = (0, 0, 0)
+  } else if not @is_standing(world) {
+    @fly(world, @rise - drift_y * carry_speed)
+  }
 }
 
 // The way that a ring is carrying the pupil. It can't shift anyone who has their feet down.
@@ -70,13 +113,19 @@ fn Pupil.take_off(edit self, world: World, jumps: Bool) {
   if @footing > 0 and @wish > 0 { (@rise, @footing, @wish) = (@spring, 0, 0) }
 }
 
-fn Pupil.move_across(edit self, world: World, speed: Speed) {
+// It takes a push to get into a wall, so a ring can't carry anyone into one.
+fn Pupil.move_across(edit self, world: World, heading: Unit, speed: Speed) {
   across = @across + speed
   next = @at.step(if speed > 0 { :right } else { :left })
-  if 0 <= across < cell or not world.is_open(next) {
-    @across = across.clamp(0, cell - 1)
+  if 0 <= across < cell {
+    @across = across
+  } else if world.is_open(next) {
+    (@at, @across, @entered_from) = (next, across.floor_mod(cell), none)
+  } else if world.stuff(next) == :jelly_wall and heading != 0 {
+    @entered_from = @entered_from else @at
+    (@at, @across) = (next, if speed > 0 { 0 } else { cell - 1 })
   } else {
-    (@at, @across) = (next, across.floor_mod(cell))
+    @across = across.clamp(0, cell - 1)
   }
 }
 

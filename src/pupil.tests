@@ -120,3 +120,40 @@ test "a runner outruns a ring" {
     expect scene.world.touch(scene.pupil.at) is none
   }
 }
+
+test "a soft wall can be squeezed through" {
+  var scene = Scene.new(["B@#."])
+  expect scene.play(run, 16).map(spot => spot.x) == List.filled(7, 1) + List.filled(7, 2) + [3, 3]
+}
+
+test "a soft floor can't be squeezed into" {
+  var scene = Scene.new(["B@=."])
+  expect scene.play(run, 200).all(spot => spot.x == 1)
+}
+
+test "a wall that hardens puts the pupil back, even from nearly through" {
+  (plan, heading, side) = each(("B.@#.", 1, 2), (".#@.B", -1, 2))
+  var scene = Scene.new([plan])
+  _ = scene.play(wait, 28) + scene.play(Controls { heading }, 7)
+  expect scene.pupil.at.x == side + heading and scene.pupil.entered_from?.x == side
+  _ = scene.play(wait)
+  expect scene.pupil.at.x == side and scene.pupil.entered_from is none
+}
+
+test "from deep in a thick wall, the pupil is put back outside it" {
+  var scene = Scene.new(["B@:::."])
+  expect scene.play(run, 23).last()?.x == 4
+  expect scene.play(wait, 17).map(spot => spot.x) == List.filled(16, 4) + [1]
+}
+
+test "someone who is put back can go through with the next ring" {
+  var scene = Scene.new(["B@#."])
+  _ = scene.play(wait, 26)
+  expect scene.play(run, 10).last()?.x == 1 and scene.play(run, 60).last()?.x == 3
+}
+
+test "a ring doesn't carry anyone into a wall" {
+  var scene = Scene.new(["...#", "...#", "B.@#", "===="])
+  _ = scene.play(wait, 12)
+  expect scene.play(jump, 100).all(spot => spot.x == 2)
+}
