@@ -1,0 +1,69 @@
+// One run for the gate: the pupil in the world, and where they've been.
+import ./grid { Spot }
+import ./pupil { Controls, Pupil, has_room }
+import ./school { Door, School }
+import ./world { World }
+
+// How many cells away a door can be worked from.
+const reach = 3
+
+pub type Attempt {
+  pub readonly world: World,
+  pub readonly pupil: Pupil,
+  pub readonly trail: List<Spot>,        // where the pupil was at each tick, from 0
+  pub readonly caught_at: Size? = none,  // the last tick at which a wall put them back
+}
+  // The pupil is never inside anything hard, and has somewhere to be put back to.
+  claim @world.stuff(@pupil.at) != :hard and has_room(@pupil, @world)
+
+  claim @trail.size == @world.now + 1 and @trail.last() == @pupil.at
+
+pub fn Attempt.new(school: Frozen<School>) -> Attempt {
+  Attempt { world: World.new(school), pupil: Pupil.new(school.start), trail: [school.start] }
+}
+
+pub fn Attempt.has_escaped(self) -> Bool { @world.school.tile(@pupil.at) == :gate }
+
+pub fn Attempt.tick(edit self, controls: Controls) {
+  require not @has_escaped()
+
+  claim @trail == old @trail + [@pupil.at]
+
+  // Being caught costs nothing but time: the run goes on, from the side that the pupil came in by.
+  claim identical(@world.open_doors, old @world.open_doors)
+  claim if @world.stuff(old @pupil.at) == :hard { some(@pupil.at) == old @pupil.entered_from }
+
+  @world.tick()
+  if @pupil.is_caught(@world) { @caught_at = @world.now }
+  @pupil.step(@world, controls)
+  @trail.push(@pupil.at)
+}
+
+// Returns the nearest door that the pupil can work. There's none from inside a wall or a doorway,
+// so a door is never shut on them, nor on the cell that they'd be put back to.
+pub fn Attempt.door_in_reach(self) -> Door? {
+  if @pupil.entered_from is not none or @world.school.tile(@pupil.at) is some(:door(_)) {
+    return none
+  }
+
+  doors = [-1, 1].filter_map(direction => @door_toward(direction))
+  doors.min_by(((distance, _)) => distance)?.1
+}
+
+// Returns the distance to the first thing along the pupil's row, and which it is, if it's a door.
+fn Attempt.door_toward(self, direction: Int) -> (Int, Door)? {
+  for distance in 1..=reach {
+    match @world.school.tile(Spot { ..@pupil.at, x: @pupil.at.x + direction * distance }) {
+      some(:door(door)) => return (distance, door)
+      some(:air) => {}
+      else => return none
+    }
+  }
+
+  none
+}
+
+// Opens or shuts the door in reach, if there is one. It takes no time.
+pub fn Attempt.swing_door(edit self) {
+  if @door_in_reach() is some(door) { @world.swing(door) }
+}
