@@ -18,7 +18,7 @@ const grace_ticks = 3
 
 type Offset = Int where 0 <= it < cell
 type Speed = Int where -cell <= it <= cell
-type Rise = Int where -fall_speed <= it <= bounce_speed
+pub type Rise = Int where -fall_speed <= it <= bounce_speed
 type Grace = Int where 0 <= it <= grace_ticks + 1
 
 // `heading` is -1 for left and 1 for right.
@@ -30,7 +30,7 @@ pub type Pupil {
   pub readonly entered_from: Spot? = none,
   across: Offset = cell / 2,  // from the cell's left edge
   height: Offset = 0,         // from its bottom
-  rise: Rise = 0,
+  pub readonly rise: Rise = 0,
   footing: Grace = 0,         // ticks left in which a jump is possible
   spring: Rise = jump_speed,  // how fast that jump would be
   wish: Grace = 0,            // ticks left in which one is wanted

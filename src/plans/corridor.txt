@@ -1,0 +1,14 @@
+............................................................................
+..........................................................==========........
+..........................................................#........:........
+..........................................................#........:........
+..........................................................#........#......G.
+..........................................................#........#......G.
+===========================================================........#......G.
+#...........#...........#..........:...........#...............=============
+#...........#...........#..........:...........#...............=============
+#.B.........#...........#..........#...........#...............=============
+#...........D...........D..........#...........D...............=============
+#...........D...........D....==....#...........D..........==================
+#.......@...D...........D....==....#....==.....D..........==================
+============================================================================

@@ -1,0 +1,18 @@
+=========================================================.........
+#.......................................................:.........
+#.......................................................:.........
+#.......................................................:.........
+#.......................................................:.........
+#.......................................................#.......G.
+#.B.....................................................#.......G.
+#.......................................................#.......G.
+#.......@...........................................==============
+===============...........========..................==============
+===============...........========..................==============
+=================.........========.........=====....==============
+=================.........========..................==============
+===================.......========..................==============
+===================.......========..................==============
+=====================.....========...===............==============
+=====================.....========..................==============
+==================================================================

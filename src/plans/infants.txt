@@ -1,0 +1,15 @@
+........................................
+........................................
+===============================.........
+#............:................:.........
+#............:................:.........
+#............:................:.........
+#............#................#.........
+#............#................#.......G.
+#.B..........#................#.......G.
+#............#................#.......G.
+#............#.........=================
+#............#.........=================
+#............#.........=================
+#...==..@....#.........=================
+========================================

@@ -1,0 +1,76 @@
+// A search for ways out of a school. It plays as a person could, pressing a key at most five times
+// a second, and it leaves the doors alone.
+import ./grid { Spot }
+import ./pupil { Controls, Pupil }
+import ./school { School }
+import ./world { World, stroke_ticks }
+
+const move_ticks = 4
+
+// By this tick, the rings have settled into the same pattern at every stroke.
+pub const settled = 8 * stroke_ticks
+
+const moves = [
+  Controls { heading: 1 },
+  Controls { heading: -1 },
+  Controls {},
+  Controls { heading: 1, jumps: true },
+  Controls { heading: -1, jumps: true },
+  Controls { jumps: true },
+]
+
+// Returns the world at each tick of one stroke, from `settled` on.
+pub fn settled_worlds(school: Frozen<School>) -> List<World> {
+  var world = World.new(school), worlds = List<World>()
+  while worlds.size < stroke_ticks {
+    if world.now >= settled { worlds.push(world) }
+    world.tick()
+  }
+
+  worlds
+}
+
+data Node { pupil: Pupil, ticks: Size, parent: Size, move: Controls }
+
+// Returns the controls for each tick of a route to the gate, or to a stand on one of the `safe`
+// cells. The route may go on for a few ticks past the gate.
+pub fn find_route(worlds: [World], start: Spot, safe: Set<Spot>) -> List<Controls>? {
+  var nodes: List<Node> = [Node { pupil: Pupil.new(start), ticks: 0, parent: 0, move: Controls {} }]
+  var seen = Set<(Spot, Int, Int, Bool)>(), next: Size = 0
+  while next < nodes.size {
+    from = nodes[next]
+    for move in moves {
+      var pupil = from.pupil, is_done = false
+      for tick in 1..=move_ticks {
+        world = worlds[(from.ticks + tick) % stroke_ticks]
+        pupil.step(world, Controls { ..move, jumps: move.jumps and tick == 1 })
+        is_done =
+          world.school.tile(pupil.at) == :gate or (safe.has(pupil.at) and pupil.is_standing(world))
+        if is_done { break }
+      }
+
+      node = Node { pupil, ticks: from.ticks + move_ticks, parent: next, move }
+      if is_done { return route_to(node, nodes) }
+      key = (pupil.at, Int(pupil.rise), node.ticks % stroke_ticks, move.heading == 0)
+      if not seen.has(key) {
+        seen.add(key)
+        nodes.push(node)
+      }
+    }
+
+    next += 1
+  }
+
+  none
+}
+
+fn route_to(last: Node, nodes: [Node]) -> List<Controls> {
+  var backward = List<Controls>(), node = last
+  while node.ticks > 0 {
+    backward.grow_by(move_ticks - 1, Controls { ..node.move, jumps: false })
+    backward.push(node.move)
+    node = nodes[node.parent]
+  }
+
+  backward.reversed()
+}
