@@ -24,3 +24,28 @@ pub fn Level.school(self) -> Frozen<School> {
 
   Frozen.of(School.parse(plan) catch _ { panic("a level's plan is faulty") })
 }
+
+// Writing on the back wall, which starts at this cell.
+pub data Sign { x: Int, y: Int, text: Text }
+
+pub fn Level.signs(self) -> List<Sign> {
+  match self {
+    :infants => [Sign { x: 5, y: 5, text: "Aa Bb Cc" }, Sign { x: 17, y: 5, text: "CLOAKROOM" }]
+    :gym => [Sign { x: 26, y: 2, text: "HOME 0 : 0 AWAY" }]
+    :corridor => [
+      Sign { x: 15, y: 8, text: "NO RUNNING" },
+      Sign { x: 27, y: 8, text: "NO JUMPING" },
+      Sign { x: 38, y: 8, text: "NO WOBBLING" },
+    ]
+    :big_school => [
+      Sign { x: 5, y: 5, text: "DETENTION" },
+      Sign { x: 21, y: 4, text: "MUSIC" },
+      Sign { x: 48, y: 5, text: "STAIRS v" },
+      Sign { x: 34, y: 11, text: "LIBRARY" },
+      Sign { x: 20, y: 10, text: "LAB" },
+      Sign { x: 2, y: 11, text: "v STAIRS" },
+      Sign { x: 25, y: 17, text: "CANTEEN" },
+      Sign { x: 42, y: 17, text: "WAY OUT >" },
+    ]
+  }
+}

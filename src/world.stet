@@ -52,6 +52,12 @@ pub fn World.touch(self, spot: Spot) -> Touch? {
   none
 }
 
+// Whether a cell is a door with sound waiting in it.
+pub fn World.is_holding_sound(self, spot: Spot) -> Bool {
+  @school.tile(spot) is some(:door(_))
+    and @rings.any(ring => ring.echoes.at(spot.x, spot.y) is some(some(echo)) and echo.left is none)
+}
+
 // Whether there's room to stand in a cell, ring or no ring.
 pub fn World.is_open(self, spot: Spot) -> Bool {
   match @school.tile(spot) {
