@@ -1,0 +1,62 @@
+fn app_after(commands: [Command]) -> App {
+  var app = App.new()
+  for command in commands { app.obey(command) }
+  app
+}
+
+fn App.attempt(self) -> Attempt { @play?.attempt else panic("it's in the menu") }
+
+fn App.wait(edit self, ticks: Int) {
+  for _ in 0..ticks { @tick() }
+}
+
+test "the menu goes round, and Enter starts the chosen level" {
+  expect app_after([:up]).level == :big_school and app_after([:up, :down]).level == :infants
+  expect app_after([:down, :confirm]).attempt().pupil.at == Level.gym.school().start
+  expect app_after([:confirm, :back]).play is none
+}
+
+test "the clock waits for the first move, and stops for a pause" {
+  var app = app_after([:confirm])
+  for (command, now) in [
+    (Command.confirm, 0),
+    (:down, 10),
+    (:pause, 10),
+    (:pause, 20),
+    (:restart, 0),
+  ] {
+    app.obey(command)
+    app.wait(10)
+    expect app.attempt().world.now == now
+  }
+}
+
+test "one press runs until the next, and jumps only once" {
+  var app = app_after([:confirm, :right, :jump])
+  app.wait(5)
+  app.obey(:down)
+  app.wait(200)
+  expect app.attempt().pupil.at.x == Level.infants.school().start.x + 2
+  expect app.attempt().pupil.is_standing(app.attempt().world)
+}
+
+// Runs right and keeps jumping, which is enough for the first level.
+fn App.hop_to_gate(edit self) {
+  while @play?.phase != :escaped {
+    @obey(:right)
+    @obey(:jump)
+    @tick()
+    expect @attempt().world.now < 1000
+  }
+}
+
+test "an escape stops the clock, and Enter goes on to the next level" {
+  var app = app_after([:confirm])
+  app.hop_to_gate()
+  time = app.attempt().world.now
+  app.obey(:jump)
+  app.wait(10)
+  expect app.attempt().world.now == time
+  app.obey(:confirm)
+  expect app.level == :gym and app.play?.phase == :ready
+}
