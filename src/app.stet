@@ -1,6 +1,7 @@
 // The game as a whole: the menu, the run that's on, and what each command does. This module knows
 // nothing about the screen or the clock.
 import ./attempt { Attempt }
+import ./ghosts { Ghost, Ghosts, keeps_bests }
 import ./grid { Unit }
 import ./levels { Level }
 import ./pupil { Controls }
@@ -13,12 +14,20 @@ pub type Command = left | right | up | down | jump | door | pause | restart | co
 pub type Phase = ready | running | paused | escaped
 
 // A terminal doesn't say when a key is let go, so `controls.heading` lasts until another is chosen.
-pub data Play { attempt: Attempt, phase: Phase = :ready, controls: Controls = Controls {} }
+pub data Play {
+  attempt: Attempt,
+  rival: Ghost?,  // the best escape when this attempt began
+  phase: Phase = :ready,
+  controls: Controls = Controls {},
+}
 
 pub type App {
   pub readonly level: Level = :infants,
   pub readonly play: Play? = none,  // none in the menu
+  pub readonly ghosts: Ghosts = Ghosts.new(),
 }
+  // Nothing that the player does loses a best escape.
+  claim every method { keeps_bests(old @ghosts, @ghosts) }
 
 pub fn App.new() -> App { App {} }
 
@@ -55,7 +64,9 @@ fn App.choose(edit self, step: Unit) {
   @level = Level.all[(Int(@level) + step).floor_mod(Level.all.size)]
 }
 
-fn App.start(edit self) { @play = Play { attempt: Attempt.new(@level.school()) } }
+fn App.start(edit self) {
+  @play = Play { attempt: Attempt.new(@level.school()), rival: @ghosts.by_level.get(@level.name) }
+}
 
 // Any move starts the clock, or starts it again.
 fn Play.obey(edit self, command: Command) {
@@ -83,5 +94,8 @@ pub fn App.tick(edit self) {
 
   play.attempt.tick(play.controls)
   play.controls.jumps = false
-  if play.attempt.has_escaped() { play.phase = :escaped }
+  if play.attempt.has_escaped() {
+    play.phase = :escaped
+    _ = @ghosts.offer(@level.name, Ghost { trail: play.attempt.trail })
+  }
 }

@@ -60,3 +60,26 @@ test "an escape stops the clock, and Enter goes on to the next level" {
   app.obey(:confirm)
   expect app.level == :gym and app.play?.phase == :ready
 }
+
+test "the best escape runs beside the next attempt, and a slower one doesn't replace it" {
+  var app = app_after([:confirm])
+  app.hop_to_gate()
+  first = Ghost { trail: app.attempt().trail }
+  app.obey(:restart)
+  expect app.play?.rival == first
+
+  app.obey(:down)
+  app.wait(first.ticks())
+  app.hop_to_gate()
+  app.obey(:restart)
+  expect app.play?.rival == first
+  for command in [Command.back, :down, :confirm] { app.obey(command) }
+  expect app.play?.rival is none
+}
+
+test "an attempt that's given up leaves no ghost" {
+  var app = app_after([:confirm, :right])
+  app.wait(10)
+  app.obey(:restart)
+  expect app.ghosts.by_level.is_empty()
+}

@@ -18,6 +18,7 @@ const brass = Color.rgb(255, 214, 64)
 const grass = Color.rgb(90, 230, 130)
 const raspberry = Color.rgb(255, 90, 170)
 const lime = Color.rgb(140, 235, 70)
+const mist = Color.rgb(170, 215, 235)
 const white = Color.rgb(245, 240, 255)
 
 // A ring's glow, from its front to its back.
@@ -95,6 +96,13 @@ pub fn draw_pupil(edit frame: Frame, camera: Camera, at: Spot, heading: Unit) {
   marks = if heading < 0 { "<o" } else if heading > 0 { "o>" } else { "oo" }
   style = Style { color: brass, background: indoors, bold: true, reverse: true }
   camera.put(edit frame, at, Look { marks, style })
+}
+
+pub fn draw_ghost(edit frame: Frame, camera: Camera, at: Spot) {
+  camera.put(edit frame, at, Look {
+    marks: "°°",
+    style: Style { color: indoors, background: mist },
+  })
 }
 
 fn look_of(world: World, spot: Spot, tile: Tile, background: Color) -> Look {

@@ -2,6 +2,7 @@
 import extra/term_ui as ui
 import extra/tui { Frame, Key, Style }
 import ./app { App, Command, Play, tick_time }
+import ./ghosts { Ghost }
 import ./levels { Level }
 import ./picture { Camera }
 import ./world { stroke_ticks }
@@ -49,7 +50,8 @@ fn show_menu(app: App) {
   ui.label("")
   for level in Level.all {
     is_chosen = level == app.level
-    line = "{if is_chosen { ">" } else { " " }} {level.title.pad_end(20)}"
+    best = best_time(app.ghosts.by_level.get(level.name))
+    line = "{if is_chosen { ">" } else { " " }} {level.title.pad_end(20)} {best}"
     ui.label(line, style: if is_chosen { loud } else { Style {} }, align: :center)
   }
 
@@ -64,6 +66,7 @@ fn show_play(app: App, play: Play) {
     ui.spacer()
     ui.label("bell {stroke_meter(world.now)}")
     ui.label("time {seconds(world.now).pad_start(7)}", style: Style { bold: true })
+    ui.label(best_time(app.ghosts.by_level.get(app.level.name)))
   })
 
   ui.canvas((edit frame) => draw_play(edit frame, app, play))
@@ -79,6 +82,7 @@ fn draw_play(edit frame: Frame, app: App, play: Play) {
   attempt = play.attempt
   camera = Camera.following(attempt.pupil.at, attempt.world, frame)
   picture.draw_school(edit frame, camera, attempt.world, app.level.signs())
+  if play.rival?.at(attempt.world.now) is some(at) { picture.draw_ghost(edit frame, camera, at) }
   picture.draw_pupil(edit frame, camera, attempt.pupil.at, play.controls.heading)
 }
 
@@ -87,7 +91,7 @@ fn message(app: App, play: Play) -> Text {
   match play.phase {
     :ready => app.level.hint
     :paused => "Paused. Press P to go on."
-    :escaped => "Out in {seconds(attempt.world.now)}! Enter goes on, and R runs it again."
+    :escaped => "{verdict(attempt.world.now, play.rival)} R races your ghost, Enter goes on."
     :running if attempt.caught_at is some(at) and attempt.world.now - at < caught_message_ticks =>
       "The wall set, and spat you out. Wait for the next ring."
     :running => match attempt.door_in_reach() {
@@ -96,6 +100,23 @@ fn message(app: App, play: Play) -> Text {
       none => ""
     }
   }
+}
+
+fn verdict(ticks: Size, rival: Ghost?) -> Text {
+  out = "Out in {seconds(ticks)}"
+  lead = (rival?.ticks() else return "{out}!") - ticks
+  if lead > 0 {
+    "{out}, a new best by {seconds(lead)}!"
+  } else if lead == 0 {
+    "{out}, a dead heat."
+  } else {
+    "{out}, {seconds(-lead)} off your best."
+  }
+}
+
+fn best_time(ghost: Ghost?) -> Text {
+  time = if ghost is some(best) { seconds(best.ticks()) } else { "-" }
+  "best {time.pad_start(7)}"
 }
 
 // Fills up as the next stroke gets nearer.

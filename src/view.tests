@@ -70,3 +70,39 @@ test "any keys can be pressed, on a screen of any size" (
   for press in presses { _ = player.type_keys(keys[press], ticks: 1) }
   expect not player.session.has_quit()
 }
+
+test "the ghost is drawn where the pupil was at the same tick" {
+  var player = Player.new(), places = List<Size?>()
+  var screen = player.type_keys("\r")
+  while not screen.contains("Out in") {
+    screen = player.type_keys("{right} ", ticks: 1)
+    places.push(place_of(screen, 'o', '>'))
+  }
+
+  _ = player.type_keys("r{down}", ticks: 5)
+  for place in places[5..] {
+    expect place_of(player.type_keys("", ticks: 1), '°', '°') == place
+  }
+
+  expect place_of(player.type_keys("", ticks: 1), '°', '°') is none
+}
+
+// Returns where two marks are side by side, as a count of cells from the top left.
+fn place_of(screen: Str, first: Char, second: Char) -> Size? {
+  for row, line in screen.lines() {
+    marks = line.char_list()
+    for column in 1..marks.size {
+      if marks[column - 1] == first and marks[column] == second { return row * 80 + column }
+    }
+  }
+
+  none
+}
+
+test "an escape is compared with the best before it" {
+  rival = Ghost { trail: List.filled(101, Level.gym.school().start) }
+  expect verdict(100, none) == "Out in 5.00s!"
+  expect verdict(99, rival) == "Out in 4.95s, a new best by 0.05s!"
+  expect verdict(100, rival) == "Out in 5.00s, a dead heat."
+  expect verdict(130, rival) == "Out in 6.50s, 1.50s off your best."
+}

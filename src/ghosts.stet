@@ -1,0 +1,33 @@
+// The best escape from each level.
+import ./grid { Spot }
+
+// Where the pupil was at each tick of an escape, from 0.
+pub data Ghost { trail: List<Spot> } where trail.size > 0
+
+pub fn Ghost.ticks(self) -> Size { @trail.size - 1 }
+
+// Returns none once the ghost has gone out of the gate.
+pub fn Ghost.at(self, tick: Size) -> Spot? { @trail.get(tick) }
+
+pub type Ghosts { pub readonly by_level: Map<Text, Ghost> = Map() }
+  // No level's best is ever dropped, or replaced by one that isn't quicker.
+  claim every method { keeps_bests(old self, self) }
+
+pub spec fn keeps_bests(before: Ghosts, after: Ghosts) -> Bool {
+  every level, was in before.by_level {
+    after.by_level.get(level) is some(now) and (now == was or now.trail.size < was.trail.size)
+  }
+}
+
+pub fn Ghosts.new() -> Ghosts { Ghosts {} }
+
+// Keeps an escape if it's the level's first or its quickest, and returns whether it did.
+pub fn Ghosts.offer(edit self, level: Str, ghost: Ghost) -> Bool {
+  claim result
+    == not ((old @by_level).get(level) is some(was) and was.trail.size <= ghost.trail.size)
+  claim if result { @by_level.get(level) == ghost } else { identical(self, old self) }
+
+  if @by_level.get(level) is some(best) and best.ticks() <= ghost.ticks() { return false }
+  @by_level[level] = ghost
+  true
+}
