@@ -21,15 +21,21 @@ pub data Play {
   controls: Controls = Controls {},
 }
 
+// How things stand between the ghosts here and those in the file.
+pub type Storage = up_to_date | save_due | unreadable(Text) | not_saved(Text)
+
 pub type App {
   pub readonly level: Level = :infants,
   pub readonly play: Play? = none,  // none in the menu
   pub readonly ghosts: Ghosts = Ghosts.new(),
+  pub storage: Storage = :up_to_date,
 }
   // Nothing that the player does loses a best escape.
   claim every method { keeps_bests(old @ghosts, @ghosts) }
 
 pub fn App.new() -> App { App {} }
+
+pub fn App.add_ghosts(edit self, ghosts: Ghosts) { @ghosts.merge(ghosts) }
 
 pub fn App.is_running(self) -> Bool { @play?.phase == :running }
 
@@ -96,6 +102,6 @@ pub fn App.tick(edit self) {
   play.controls.jumps = false
   if play.attempt.has_escaped() {
     play.phase = :escaped
-    _ = @ghosts.offer(@level.name, Ghost { trail: play.attempt.trail })
+    if @ghosts.offer(@level.name, Ghost { trail: play.attempt.trail }) { @storage = :save_due }
   }
 }

@@ -1,4 +1,5 @@
 // The best escape from each level.
+import json { Json }
 import ./grid { Spot }
 
 // Where the pupil was at each tick of an escape, from 0.
@@ -12,6 +13,8 @@ pub fn Ghost.at(self, tick: Size) -> Spot? { @trail.get(tick) }
 pub type Ghosts { pub readonly by_level: Map<Text, Ghost> = Map() }
   // No level's best is ever dropped, or replaced by one that isn't quicker.
   claim every method { keeps_bests(old self, self) }
+
+pub Ghosts is Json { is_saved = true }
 
 pub spec fn keeps_bests(before: Ghosts, after: Ghosts) -> Bool {
   every level, was in before.by_level {
@@ -30,4 +33,13 @@ pub fn Ghosts.offer(edit self, level: Str, ghost: Ghost) -> Bool {
   if @by_level.get(level) is some(best) and best.ticks() <= ghost.ticks() { return false }
   @by_level[level] = ghost
   true
+}
+
+// Keeps the quicker ghost for each level.
+pub fn Ghosts.merge(edit self, other: Ghosts) {
+  claim every level, ghost in other.by_level {
+    @by_level.get(level) is some(best) and best.trail.size <= ghost.trail.size
+  }
+
+  for level, ghost in other.by_level { _ = @offer(level, ghost) }
 }

@@ -7,6 +7,7 @@ import screen_io { ScreenIo }
 import terminal
 import extra/term_ui as ui
 import ./app { App }
+import ./ghost_file
 import ./view
 
 // Escape a school whose bell turns its walls and floors to jelly.
@@ -15,6 +16,16 @@ data Options is cli.Cli {}
 // How long the program has to finish after a signal such as SIGTERM.
 const time_to_stop = 5s
 
+fn load_ghosts(edit app: App) {
+  app.add_ghosts(ghost_file.load()) catch e { app.storage = :unreadable("{e}") }
+}
+
+// The game goes on after a failure. The next save is at the next best escape, or at the end.
+fn save_ghosts(edit app: App) {
+  app.storage = :up_to_date
+  app.add_ghosts(ghost_file.save(app.ghosts)) catch e { app.storage = :not_saved("{e}") }
+}
+
 // Takes over the terminal, runs the view until it ends, and then puts the terminal back.
 fn run_on_screen(edit app: App) -> ui.Ending {
   options = ui.Options { uses_mouse: false, uses_alt: false }
@@ -22,6 +33,7 @@ fn run_on_screen(edit app: App) -> ui.Ending {
     // `ui.run` would copy every ring and the whole trail, twice a tick.
     ui.run_without_undo(options, (edit provider) => with ui.View = edit provider {
       view.show(edit app)
+      if app.storage == :save_due and ui.after("save", 1ms) { save_ghosts(edit app) }
     })
   })
 
@@ -33,8 +45,14 @@ fn run_on_screen(edit app: App) -> ui.Ending {
 fn main() -> u8 {
   _ = cli.read<Options>("jelly-bell") catch e { return cli.report(e) }
   var app = App.new()
+  load_ghosts(edit app)
   ending = run_on_screen(edit app) catch e {
     return io.report(1, "jelly-bell: can't use the terminal: {e}")
+  }
+
+  if app.storage is :save_due | :not_saved(_) { save_ghosts(edit app) }
+  if app.storage is :not_saved(reason) {
+    return io.report(1, "jelly-bell: can't save your ghost: {reason}")
   }
 
   match ending {

@@ -1,9 +1,13 @@
 // These tests run the real main on a fake terminal. Time is simulated, so waiting takes no time.
 import sockets { FakeSignals }
-import system { FakeEnv, FakeLog, FakeStdin, FakeStdout }
+import system { FakeDisk, FakeEnv, FakeLog, FakeStdin, FakeStdout }
+import tasks
 import unix { FakeTerminal }
 
-with Env = FakeEnv.new(),
+const ghost_path = "/home/pupil/.local/state/jelly-bell/ghosts.json"
+
+with Env = FakeEnv { vars: Map.of_pairs([("HOME", "/home/pupil")]), arguments: [] },
+  Fs, Disk, FileInfo, FileControl = FakeDisk.new(),
   Log = FakeLog.new(),
   Signals = FakeSignals.new(),
   Stdin = FakeStdin { input: [], stays_open: true },
@@ -35,4 +39,60 @@ test "the terminal is put back after SIGTERM" {
 test "it says so if there's no terminal" {
   Terminal.attached = false
   expect main() == 1 and Log.lines.any(line => line.contains("can't use the terminal"))
+}
+
+// Opens the first level, and for 20 seconds runs right and keeps jumping, which gets out of it.
+fn type_an_escape() {
+  Stdin.after(1s, "\r\x1b[C")
+  for press in 0..100 { Stdin.after(1025ms + 200ms * press, " ") }
+}
+
+// The output moves the cursor over spaces, so this looks for one word of the message.
+fn has_shown_an_escape() -> Bool { Stdout.out.contains("races") }
+
+fn saved_ticks() -> Size? { ghost_file.load().by_level.get("infants")?.ticks() }
+
+test "an escape is saved, and is the ghost in the next game" {
+  run_as_written()
+  type_an_escape()
+  Stdin.after(22s, "q")
+  expect main() == 0 and has_shown_an_escape() and not Stdout.out.contains("°°")
+  expect Fs.files.has(ghost_path) and saved_ticks() is not none
+
+  Stdin.after(1s, "\r\x1b[B")
+  Stdin.after(3s, "q")
+  expect main() == 0 and Stdout.out.contains("°°")
+}
+
+test "an escape is saved at once, without waiting for the end" {
+  run_as_written()
+  type_an_escape()
+  Signals.after(23s, :hup)
+  _ = tasks.all(
+    () => main(),
+    () => {
+      _ = tasks.sleep(22s)
+      expect saved_ticks() is not none
+    },
+  )
+}
+
+test "a full disk is reported, on the screen and at the end" {
+  run_as_written()
+  Fs.free_bytes = 0
+  type_an_escape()
+  Stdin.after(22s, "q")
+  expect main() == 1 and Stdout.out.contains("Can't save your ghost")
+  expect Log.lines.any(line => line.contains("can't save your ghost"))
+}
+
+test "a damaged file is reported and left alone, and the game can still be played" {
+  run_as_written()
+  damaged = each("shopping list", `{"by_level":{"infants":{"trail":[]}}}`)
+  io.make_folders("/home/pupil/.local/state/jelly-bell")
+  Fs.files[ghost_path] = copy damaged.bytes
+  type_an_escape()
+  Stdin.after(22s, "q")
+  expect main() == 1 and Fs.files[ghost_path] == damaged
+  expect Stdout.out.contains("Can't read the ghosts") and has_shown_an_escape()
 }

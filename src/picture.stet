@@ -98,7 +98,9 @@ pub fn draw_pupil(edit frame: Frame, camera: Camera, at: Spot, heading: Unit) {
   camera.put(edit frame, at, Look { marks, style })
 }
 
-pub fn draw_ghost(edit frame: Frame, camera: Camera, at: Spot) {
+pub fn draw_ghost(edit frame: Frame, camera: Camera, world: World, at: Spot) {
+  // A ghost comes from a file, so it could be anywhere.
+  if world.school.tile(at) is none { return }
   camera.put(edit frame, at, Look {
     marks: "°°",
     style: Style { color: indoors, background: mist },

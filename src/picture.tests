@@ -43,3 +43,10 @@ test "the camera keeps the pupil in sight" (focus: u8, beyond: u8, spare: u8) {
   first = first_shown(focus, Int(focus) + beyond + 1, room)
   expect first <= focus < first + room
 }
+
+test "a ghost is drawn only inside the school" (at: Spot) {
+  world = World.new(Frozen.of(School.parse("B@")))
+  var frame = Frame.new((20, 5))
+  draw_ghost(edit frame, Camera { left: -3, top: -2 }, world, at)
+  expect frame.text().contains("°°") == (0 <= at.x < 2 and at.y == 0)
+}

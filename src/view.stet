@@ -56,6 +56,7 @@ fn show_menu(app: App) {
   }
 
   ui.spacer()
+  show_storage_trouble(app)
   ui.label("↑↓ choose  Enter play  Q quit", style: quiet, align: :center)
 }
 
@@ -70,6 +71,7 @@ fn show_play(app: App, play: Play) {
   })
 
   ui.canvas((edit frame) => draw_play(edit frame, app, play))
+  if play.phase == :escaped { show_storage_trouble(app) }
   ui.label(message(app, play), style: loud, align: :center)
   ui.label(
     "←→ run  ↓ stop  Space jump  D door  R restart  P pause  Esc menu  Q quit",
@@ -78,11 +80,24 @@ fn show_play(app: App, play: Play) {
   )
 }
 
+fn show_storage_trouble(app: App) {
+  trouble = match app.storage {
+    :up_to_date | :save_due => return
+    :unreadable(reason) => "Can't read the ghosts: {reason}"
+    :not_saved(reason) => "Can't save your ghost: {reason}"
+  }
+
+  ui.text(trouble, style: Style { color: :red }, align: :center)
+}
+
 fn draw_play(edit frame: Frame, app: App, play: Play) {
   attempt = play.attempt
   camera = Camera.following(attempt.pupil.at, attempt.world, frame)
   picture.draw_school(edit frame, camera, attempt.world, app.level.signs())
-  if play.rival?.at(attempt.world.now) is some(at) { picture.draw_ghost(edit frame, camera, at) }
+  if play.rival?.at(attempt.world.now) is some(at) {
+    picture.draw_ghost(edit frame, camera, attempt.world, at)
+  }
+
   picture.draw_pupil(edit frame, camera, attempt.pupil.at, play.controls.heading)
 }
 

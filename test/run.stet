@@ -1,27 +1,35 @@
-// Types into the built program, PROGRAM, on a terminal of its own, and checks what it draws.
-//
-// Keep this to starting, a key or two and quitting. Test whole screens with a ui.Session.
+// Plays the built program, PROGRAM, on a terminal of its own. It escapes from the first level, and
+// then starts a second game, which has to show that escape as a ghost.
 import exec
 import net
 import settings
 import tasks
 import extra/tui
 
-// Plays the program's output on `screen`, which is a terminal emulator, until that shows `text`.
-fn wait_for(terminal: net.Conn, edit screen: tui.Pane, text: Str) {
+// Plays the program's output on `screen`, which is a terminal emulator, until that shows `text`. It
+// types `keys` each time that the screen changes.
+fn wait_for(terminal: net.Conn, edit screen: tui.Pane, text: Str, keys: Str = "") {
+  give_up = Clock.monotonic() + 50s
   while not screen.frame(0).text().contains(text) {
+    terminal.add(keys.bytes)
     output = tasks.limit_waits(10s, () => terminal.next()) catch _ { none }
-    _ = screen.push(output else panic("it didn't show {text}, but {screen.frame(0).text()}"))
+    if output is some(bytes) and Clock.monotonic() < give_up {
+      _ = screen.push(bytes)
+    } else {
+      panic("it didn't show {text}, but {screen.frame(0).text()}")
+    }
   }
 }
 
-fn main() {
+// Opens the first level, types `keys` until the screen shows `text`, and quits.
+fn play_until(text: Str, keys: Str) {
   program = settings.program("PROGRAM") else panic("PROGRAM isn't set")
   options = exec.Start {
     input: :terminal,
     output: :terminal,
     rows: 24,
     columns: 80,
+    settings: [exec.EnvVar { name: "XDG_STATE_HOME", value: "state" }],
     input_permit: exec.any_input(),
   }
 
@@ -29,11 +37,16 @@ fn main() {
   terminal = Exec.stream(child, :input) else panic("it has no terminal")
   var screen = tui.Pane.new(80, 24, 0)
   wait_for(terminal, edit screen, "> The Infants")
-  terminal.add("\r\x1b[C".bytes)
-  wait_for(terminal, edit screen, "))")
+  terminal.add("\r".bytes)
+  wait_for(terminal, edit screen, text, keys)
   terminal.add("q".bytes)
 
   // Read to the end, since it can't end while the terminal's buffer is full.
   while tasks.limit_waits(10s, () => terminal.next()) is not none {}
   if not exec.wait_for_end(child) is :exited(0) { panic("it didn't end cleanly") }
+}
+
+fn main() {
+  play_until("Out in", keys: "\x1b[C ")
+  play_until("°°", keys: "\x1b[B")
 }

@@ -1,0 +1,49 @@
+import sim
+import system { FakeDisk, FakeEnv }
+import tasks
+import ./ghosts { Ghost }
+import ./grid { Spot }
+
+with Env = FakeEnv { vars: Map.of_pairs([("XDG_STATE_HOME", "/state")]), arguments: [] },
+  Fs, Disk, FileInfo, FileControl = FakeDisk.new()
+
+fn ghosts_of(times: [(Str, Size)]) -> Ghosts {
+  var ghosts = Ghosts.new()
+  for (level, ticks) in times {
+    _ = ghosts.offer(level, Ghost { trail: List.filled_by(ticks + 1, x => Spot { x, y: 2 }) })
+  }
+
+  ghosts
+}
+
+test "ghosts read back as they were saved" (ghosts: Ghosts) {
+  run_as_written()
+  expect load() == Ghosts.new()
+  expect save(ghosts) == ghosts and load() == ghosts
+}
+
+test "games that save at the same time keep each level's quickest" {
+  run_as_written()
+  games = [
+    ghosts_of([("gym", 5), ("infants", 9)]),
+    ghosts_of([("gym", 7), ("corridor", 3)]),
+    ghosts_of([("infants", 8)]),
+  ]
+  _ = tasks.map(games, ghosts => save(ghosts))
+  expect load() == ghosts_of([("gym", 5), ("infants", 8), ("corridor", 3)])
+}
+
+test "whatever fails, a save that succeeded is kept and no best gets slower" {
+  _ = save(ghosts_of([("gym", 6)]))
+  var outcomes = List<Bool>()
+  simulate(() => {
+    outcomes = tasks.map([Size(4), 5, 9], ticks => {
+      _ = save(ghosts_of([("gym", ticks)])) catch _ { return false }
+      true
+    })
+  })
+
+  Disk.restart(Sim.below(9))
+  best = load().by_level.get("gym")?.ticks() else panic("the ghost is gone")
+  expect 4 <= best <= if outcomes[0] { 4 } else if outcomes[1] { 5 } else { 6 }
+}
