@@ -8,6 +8,7 @@ import ./school { Tile }
 import ./world { Touch, World, stroke_ticks }
 
 const sky = Color.rgb(24, 44, 92)
+const earth = Color.rgb(52, 40, 34)
 const indoors = Color.rgb(24, 22, 30)
 const chalk = Color.rgb(150, 150, 165)
 const brick = Color.rgb(150, 72, 56)
@@ -57,6 +58,8 @@ fn Camera.put(self, edit frame: Frame, spot: Spot, look: Look) {
 }
 
 pub fn draw_school(edit frame: Frame, camera: Camera, world: World, signs: [Sign]) {
+  draw_surroundings(edit frame, camera, world)
+
   var has_roof = List.filled(world.school.tiles.width(), false)
   for y, row in world.school.tiles.rows {
     for x, tile in row {
@@ -76,6 +79,15 @@ pub fn draw_school(edit frame: Frame, camera: Camera, world: World, signs: [Sign
   background = if world.touch(world.school.bell) is some(touch) { glow_of(touch) } else { indoors }
   style = Style { color: if is_struck { white } else { brass }, background }
   camera.put(edit frame, world.school.bell, Look { marks: "▟▙", style })
+}
+
+// Fills a screen that's larger than the school with sky, and with earth below it.
+fn draw_surroundings(edit frame: Frame, camera: Camera, world: World) {
+  blank = " ".repeat(frame.columns)
+  for row in 0..frame.rows {
+    is_underground = camera.top + row >= world.school.tiles.height() - 1
+    frame.put(0, row, blank, Style { background: if is_underground { earth } else { sky } })
+  }
 }
 
 // A ring hides the part of a sign that it's passing over.

@@ -50,3 +50,10 @@ test "a ghost is drawn only inside the school" (at: Spot) {
   draw_ghost(edit frame, Camera { left: -3, top: -2 }, world, at)
   expect frame.text().contains("°°") == (0 <= at.x < 2 and at.y == 0)
 }
+
+test "a large screen has sky above the school, and earth below" {
+  world = World.new(Frozen.of(School.parse("B@\n==")))
+  var frame = Frame.new((20, 6))
+  draw_school(edit frame, Camera.following(world.school.start, world, frame), world, [])
+  expect frame.runs().map(row => row[0].style.background) == [sky, sky, sky, earth, earth, earth]
+}
