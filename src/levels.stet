@@ -6,7 +6,7 @@ pub table Level | title: Str          | hint: Str {
   infants       | "The Infants"       | "Push into a wall while it's jelly. Jump off a jelly floor to go high."
   gym           | "The Gym"           | "Jump as a ring passes, and it carries you along with it."
   corridor      | "The Long Corridor" | "A shut door holds the sound for two seconds. Open it, and the ring follows."
-  big_school    | "Big School"        | "The sound knows short cuts. Race it down the stairs."
+  big_school    | "Big School"        | "The sound takes a short cut downstairs. Is there one for you?"
 }
 
 const infants_plan: Str = embed "plans/infants.txt"

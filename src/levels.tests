@@ -44,3 +44,7 @@ test "no level can be escaped without the jelly" {
   before_any_ring = List.filled(stroke_ticks, World.new(school))
   expect routes.find_route(before_any_ring, school.start, Set()) is none
 }
+
+test "a gate is at the edge, so a bounce can't carry anyone past it" {
+  for row in each(Level.all).school().tiles.rows { expect not row[..row.size - 1].has(:gate) }
+}

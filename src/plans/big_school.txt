@@ -1,21 +1,21 @@
-..=========...........................................................
-..#.......#...........................................................
-..#...B...#...........................................................
-===.......=================================================...........
-#...............#.............:...............#...........#...........
-#...............D.............#...............d...........#...........
-#...............D.....==......#.....==........d...........#...........
-#...........@...D.....==......#.....==........d...........#...........
-===::::==============================================.....=...........
-===::::==============================================.....=...........
-#.............:..............#.............::.............#...........
-#.............#..............D.............::.............#...........
-#.............#......==......D.............::.............#...........
-#.............#......==......D.............::.............#...........
-=.......===================================================...........
-=.......=========================================.........:.........G.
-#..................#...............:......................:.........G.
-#..................D...............#......................#.........G.
-#..................D...............#..................================
-#..........==......D.......==......#..................================
-======================================================================
+..=========..........................................................
+..#.......#..........................................................
+..#...B...#..........................................................
+===.......=================================================..........
+#...............#.............:...............#...........#..........
+#...............D.............#...............d...........#..........
+#...............D.....==......#.....==........d...........#..........
+#...........@...D.....==......#.....==........d...........#..........
+===::::==============================================.....=..........
+===::::==============================================.....=..........
+#.............:..............#.............::.............#..........
+#.............#..............D.............::.............#..........
+#.............#......==......D.............::.............#..........
+#.............#......==......D.............::.............#..........
+=.......===================================================..........
+=.......=========================================.........:.........G
+#..................#...............:......................:.........G
+#..................D...............#......................#.........G
+#..................D...............#..................===============
+#..........==......D.......==......#..................===============
+=====================================================================

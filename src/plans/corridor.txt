@@ -1,14 +1,14 @@
-............................................................................
-..........................................................==========........
-..........................................................#........:........
-..........................................................#........:........
-..........................................................#........#......G.
-..........................................................#........#......G.
-===========================================================........#......G.
-#...........#...........#..........:...........#...............=============
-#...........#...........#..........:...........#...............=============
-#.B.........#...........#..........#...........#...............=============
-#...........D...........D..........#...........D...............=============
-#...........D...........D....==....#...........D..........==================
-#.......@...D...........D....==....#....==.....D..........==================
-============================================================================
+...........................................................................
+..........................................................==========.......
+..........................................................#........:.......
+..........................................................#........:.......
+..........................................................#........#......G
+..........................................................#........#......G
+===========================================================........#......G
+#...........#...........#..........:...........#...............============
+#...........#...........#..........:...........#...............============
+#.B.........#...........#..........#...........#...............============
+#...........D...........D..........#...........D...............============
+#...........D...........D....==....#...........D..........=================
+#.......@...D...........D....==....#....==.....D..........=================
+===========================================================================

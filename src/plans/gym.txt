@@ -1,18 +1,18 @@
-=========================================================.........
-#.......................................................:.........
-#.......................................................:.........
-#.......................................................:.........
-#.......................................................:.........
-#.......................................................#.......G.
-#.B.....................................................#.......G.
-#.......................................................#.......G.
-#.......@...........................................==============
-===============...........========..................==============
-===============...........========..................==============
-=================.........========.........=====....==============
-=================.........========..................==============
-===================.......========..................==============
-===================.......========..................==============
-=====================.....========...===............==============
-=====================.....========..................==============
-==================================================================
+=========================================================........
+#.......................................................:........
+#.......................................................:........
+#.......................................................:........
+#.......................................................:........
+#.......................................................#.......G
+#.B.....................................................#.......G
+#.......................................................#.......G
+#.......@...........................................=============
+===============...........========..................=============
+===============...........========..................=============
+=================.........========.........=====....=============
+=================.........========..................=============
+===================.......========..................=============
+===================.......========..................=============
+=====================.....========...===............=============
+=====================.....========..................=============
+=================================================================

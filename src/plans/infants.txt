@@ -1,15 +1,15 @@
-........................................
-........................................
-===============================.........
-#............:................:.........
-#............:................:.........
-#............:................:.........
-#............#................#.........
-#............#................#.......G.
-#.B..........#................#.......G.
-#............#................#.......G.
-#............#.........=================
-#............#.........=================
-#............#.........=================
-#...==..@....#.........=================
-========================================
+.......................................
+.......................................
+===============================........
+#............:................:........
+#............:................:........
+#............:................:........
+#............#................#........
+#............#................#.......G
+#.B..........#................#.......G
+#............#................#.......G
+#............#.........================
+#............#.........================
+#............#.........================
+#...==..@....#.........================
+=======================================
