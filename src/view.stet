@@ -63,8 +63,8 @@ fn show_menu(app: App) {
 fn show_play(app: App, play: Play) {
   world = play.attempt.world
   ui.row(gap: 3, padding: (1, 0), () => {
-    ui.label(app.level.title, style: title_style)
-    ui.spacer()
+    // On a narrow screen, the title gives way to the times.
+    ui.label(app.level.title, style: title_style, width: :fill)
     ui.label("bell {stroke_meter(world.now)}")
     ui.label("time {seconds(world.now).pad_start(7)}", style: Style { bold: true })
     ui.label(best_time(app.ghosts.by_level.get(app.level.name)))

@@ -106,3 +106,8 @@ test "an escape is compared with the best before it" {
   expect verdict(100, rival) == "Out in 5.00s, a dead heat."
   expect verdict(130, rival) == "Out in 6.50s, 1.50s off your best."
 }
+
+test "a narrow screen still shows the time" {
+  var player = Player.new((50, 14))
+  expect player.type_keys("\r").contains("time   0.00s   best       -")
+}
