@@ -16,3 +16,18 @@
 4. If a wall hardens round me, I'm put back on the side that I came in from, and lose only time.
 5. Every school can be escaped, from wherever I've got to.
 6. My best escape is never lost or replaced by a slower one, and its ghost runs just as I ran.
+
+## Other rules that a player would notice
+- A tick is 50 ms. Times are counted in ticks, so a slow terminal slows the game and costs no time.
+- The clock and the bell wait for the first move, and any move ends a pause.
+- Sound takes 4 ticks to the next cell, and 6 to a diagonal one.
+- A cell hears each stroke once, so a thin floor may soften from the room below before the ring in
+  your own room gets there.
+- Only walls, grilles and shut doors can be squeezed through, and only sideways. You don't fall or
+  jump while you're in one. Their tops bounce like floors.
+- A ring doesn't move someone who is standing, and doesn't carry anyone into a wall.
+- A jump counts up to 3 ticks after leaving a ledge, or before landing.
+- A door can't be worked from a doorway, or from inside a wall.
+- An escape that ties with the best leaves the old ghost in place.
+- A ghost file that can't be read is reported and never overwritten, and the game can still be
+  played. If a best escape still can't be saved at the end, the program says why and exits with 1.
