@@ -33,7 +33,7 @@ that variable is set. Delete the file to start again.
   door holds it for 40 ticks, or until it's opened. A ring keeps a cell soft for exactly 24 ticks.
   Striking the bell on time, moving every ring on and dropping only spent ones are only tested.
 - You're never inside anything hard. Unless you're being put back, you move at most a cell across
-  and a cell up or down in a tick, through nothing hard.
+  and a cell up or down in a tick, through nothing hard. Which tiles are solid is only tested.
 - A wall that hardens round you puts you back in the last open cell that you were in, and changes
   no door.
 - Each tick adds your position to the run's trail. An escape that's offered as a ghost is kept if
