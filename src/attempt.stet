@@ -65,5 +65,13 @@ fn Attempt.door_toward(self, direction: Int) -> (Int, Door)? {
 
 // Opens or shuts the door in reach, if there is one. It takes no time.
 pub fn Attempt.swing_door(edit self) {
+  claim every door: Door {
+    @world.open_doors.has(door)
+      == ((old @world.open_doors).has(door) != ((old self).door_in_reach() == door))
+  }
+
+  claim identical(@pupil, old @pupil) and @trail == old @trail
+  claim identical(@world.school, old @world.school) and identical(@world.rings, old @world.rings)
+
   if @door_in_reach() is some(door) { @world.swing(door) }
 }

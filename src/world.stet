@@ -33,6 +33,13 @@ pub fn World.tick(edit self) {
 
 // Opens a shut door, or shuts an open one.
 pub fn World.swing(edit self, door: Door) {
+  claim every other: Door {
+    @open_doors.has(other) == ((old @open_doors).has(other) != (other == door))
+  }
+
+  // It takes no time, and leaves the sound alone.
+  claim identical(self, World { ..old self, open_doors: @open_doors })
+
   if @open_doors.has(door) { _ = @open_doors.swap_remove(door) } else { @open_doors.add(door) }
 }
 

@@ -1,3 +1,5 @@
+type DoorNumber = Int where 1 <= it <= 3
+
 fn world_of(plan: Str) -> World { World.new(Frozen.of(School.parse(plan))) }
 
 test "every stroke softens a wall for the same time" {
@@ -24,6 +26,15 @@ test "a door swings open and shut" {
   expect world.stuff(Spot { x: 2, y: 0 }) == :open
   world.swing(1)
   expect world.stuff(Spot { x: 2, y: 0 }) == :hard
+}
+
+test "a door swings by itself, whichever others are open" (swings: List<DoorNumber>) {
+  var world = world_of("B@dDd"), are_open = [true, false, true]
+  for door in swings {
+    world.swing(door)
+    are_open[door - 1] = not are_open[door - 1]
+    expect [2, 3, 4].map(x => world.is_open(Spot { x, y: 0 })) == are_open
+  }
 }
 
 test "strokes that doors have held up all get through, one after another" {
