@@ -1,3 +1,5 @@
+import ./plain_sound
+
 // Returns a ring that has spread for this long, while nobody touched the doors.
 fn ring_after(plan: Str, ticks: Int) -> Ring {
   school = School.parse(plan)
@@ -44,37 +46,12 @@ type SwingTime = Int where 1 <= it <= 120
 
 const model_ticks = 240
 
-// The plain version: shorten routes until none gets any shorter. Every door is shut at first, and
-// they all swing at each of `swings`.
-fn model_arrivals(marks: [List<Char>], swings: [SwingTime]) -> Map<(Int, Int), Int> {
-  var best = Map.of_pairs([((0, 0), 0)])
-  loop {
-    before = copy best
-    for (x, y), arrived in before {
-      if marks[y][x] is '#' | '=' { continue }
-      var leaves = arrived
-      if marks[y][x] == 'D' {
-        while leaves < arrived + 40 and swings.count(at => at <= leaves) % 2 == 0 { leaves += 1 }
-      }
-
-      for to_y in max(y - 1, 0)..min(y + 2, marks.size) {
-        for to_x in max(x - 1, 0)..min(x + 2, marks[0].size) {
-          time = leaves + if to_x == x or to_y == y { 4 } else { 6 }
-          edit known = best.get_or_insert((to_x, to_y), time)
-          known = min(known, time)
-        }
-      }
-    }
-
-    if best == before { return best }
-  }
-}
-
+// Every door is shut at first, and they all swing at each of `swings`.
 test "cells soften as a plain search says" (cells: [[Mark; 6]; 3], swings: List<SwingTime>) {
   var marks = cells.map(row => row.map(mark => "..D#=:D".char_list()[mark]))
   (marks[0][0], marks[2][5]) = ('B', '@')
   school = School.parse(marks.map(row => row.map(mark => "{mark}").join("")).join("\n"))
-  expected = model_arrivals(marks, swings)
+  expected = plain_sound.arrivals(marks, 0, (_, _, now) => swings.count(at => at <= now) % 2 == 1)
 
   var ring = Ring.strike(school), has_faded = false
   for age in 1..model_ticks {
