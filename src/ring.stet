@@ -2,6 +2,9 @@
 // advance, because the player may open or shut a door in its path.
 import ./grid { Grid, Spot, Way }
 import ./school { Door, School, Tile }
+import ./sound { has_left, has_reached, is_inside }
+
+part proofs/ring
 
 pub const soft_ticks = 24
 pub const door_delay = 40
@@ -52,7 +55,92 @@ spec fn is_passed_on(tile: Tile, open_doors: Set<Door>, held: Int) -> Bool {
   if tile is :door(door) { open_doors.has(door) or held >= 40 } else { tile is not :wall | :floor }
 }
 
+// Whether a ring is the stroke at the tick `struck`. Each cell's echo has the first tick at which
+// any route gets there, and the first at which the sound leaves.
+pub spec fn Ring.is_stroke(self, school: School, doors: [Set<Door>], struck: Int) -> Bool {
+  opaque
+
+  @bell == school.bell and has_shape_of(@echoes, school) and every y, row in @echoes.rows {
+    every x, echo in row {
+      is_true_echo(echo, school, doors, struck, struck + @age, x, y)
+    }
+  }
+}
+
+spec fn has_shape_of(echoes: Grid<Echo?>, school: School) -> Bool {
+  echoes.rows.size == school.tiles.rows.size
+    and every y, row in echoes.rows { row.size == school.tiles.rows[y].size }
+}
+
+spec fn is_true_echo(
+  echo: Echo?,
+  school: School,
+  doors: [Set<Door>],
+  struck: Int,
+  now: Int,
+  x: Int,
+  y: Int,
+) -> Bool {
+  heard = echo else return not has_reached(school, doors, struck, now, x, y)
+  has_reached(school, doors, struck, struck + heard.arrived, x, y)
+    and not has_reached(school, doors, struck, struck + heard.arrived - 1, x, y)
+    and if heard.left is some(left) {
+      has_left(school, doors, struck, struck + left, x, y)
+        and not has_left(school, doors, struck, struck + left - 1, x, y)
+    } else {
+      not has_left(school, doors, struck, now, x, y)
+    }
+}
+
+// Whether this is a ring as the bell has just struck it.
+pub spec fn Ring.is_new(self, school: School) -> Bool {
+  opaque
+
+  @age == 0
+    and @bell == school.bell
+    and has_shape_of(@echoes, school)
+    and every y, row in @echoes.rows {
+      every x, echo in row {
+        if x == @bell.x and y == @bell.y {
+          echo is some(heard) and heard.left == 0
+        } else {
+          echo is none
+        }
+      }
+    }
+}
+
+// Whether this is the ring `before`, a tick later.
+pub spec fn Ring.has_spread(self, before: Ring, school: School, open_doors: Set<Door>) -> Bool {
+  opaque
+
+  @age == before.age + 1
+    and @bell == before.bell
+    and if has_shape_of(before.echoes, school) {
+      has_shape_of(@echoes, school) and every y, row in @echoes.rows {
+        every x, echo in row {
+          is_next_echo(echo, before.echoes.rows[y][x], school.tiles.rows[y][x], open_doors, @age)
+        }
+      }
+    } else {
+      true
+    }
+}
+
+spec fn is_next_echo(echo: Echo?, was: Echo?, tile: Tile, open_doors: Set<Door>, age: Int) -> Bool {
+  heard = echo else return was is none
+  (if was is some(earlier) { heard.arrived == earlier.arrived } else { heard.arrived == age })
+    and if was?.left is some(left) {
+      heard.left == left
+    } else if is_passed_on(tile, open_doors, age - heard.arrived) {
+      heard.left == age
+    } else {
+      heard.left is none
+    }
+}
+
 pub fn Ring.strike(school: School) -> Ring {
+  claim result.is_new(school)
   claim result.age == 0 and result.bell == school.bell
   claim result.echoes.rows[school.bell.y][school.bell.x] == Echo { arrived: 0, way: :up, left: 0 }
 
@@ -68,6 +156,7 @@ pub fn Ring.strike(school: School) -> Ring {
 // Moves the sound on by one tick.
 pub fn Ring.spread(edit self, school: School, open_doors: Set<Door>) {
   claim @age == old @age + 1
+  claim @has_spread(old self, school, open_doors)
 
   // What has happened stays so, whatever is done with the doors later.
   claim every y, row in old @echoes.rows {
