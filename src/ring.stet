@@ -2,7 +2,7 @@
 // advance, because the player may open or shut a door in its path.
 import ./grid { Grid, Spot, Way }
 import ./school { Door, School, Tile }
-import ./sound { has_left, has_reached, is_inside }
+import ./sound { has_left, has_reached, is_inside, is_softening, is_spent }
 
 part proofs/ring
 
@@ -226,17 +226,35 @@ fn lets_go(tile: Tile, open_doors: Set<Door>, held: Int) -> Bool {
   }
 }
 
+pub spec fn Ring.is_touching(self, x: Int, y: Int) -> Bool {
+  0 <= y < @echoes.rows.size
+    and 0 <= x < @echoes.rows[y].size
+    and @echoes.rows[y][x] is some(echo)
+    and echo.arrived <= @age < echo.arrived + 24
+}
+
 // Returns the sound in this cell, for as long as it keeps the cell soft.
 pub fn Ring.touch(self, spot: Spot) -> Echo? {
-  claim (result is not none)
-    == (@echoes.at(spot.x, spot.y) is some(some(echo)) and echo.arrived <= @age < echo.arrived + 24)
+  claim (result is not none) == @is_touching(spot.x, spot.y)
 
   echo = try try @echoes.at(spot.x, spot.y)
   if @age - echo.arrived < soft_ticks { echo } else { none }
 }
 
+pub spec fn Ring.is_quiet(self) -> Bool {
+  opaque
+
+  every row in @echoes.rows {
+    every cell in row {
+      if cell is some(echo) { echo.arrived + 46 <= @age }
+    }
+  }
+}
+
 // Whether it has nothing left to soften. Even a shut door would have let it go by now.
 pub fn Ring.has_faded(self) -> Bool {
+  claim result == @is_quiet()
+
   quiet_ticks = max(soft_ticks, door_delay + diagonal_ticks)
   @echoes.rows.all(
     row => not row.any(cell => cell is some(echo) and @age - echo.arrived < quiet_ticks)

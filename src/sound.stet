@@ -55,6 +55,41 @@ pub spec fn has_left(
   }
 }
 
+// Whether a stroke first got to a cell in the last 24 ticks.
+pub spec fn is_softening(
+  school: School,
+  doors: [Set<Door>],
+  struck: Int,
+  now: Int,
+  x: Int,
+  y: Int,
+) -> Bool {
+  has_reached(school, doors, struck, now, x, y)
+    and not has_reached(school, doors, struck, now - 24, x, y)
+}
+
+// The bell strikes at tick 0, and every 80 ticks from then on.
+pub spec fn is_soft(school: School, doors: [Set<Door>], now: Int, x: Int, y: Int) -> Bool {
+  opaque
+
+  any struck in 0..=now {
+    struck % 80 == 0 and is_softening(school, doors, struck, now, x, y)
+  }
+}
+
+// Whether a stroke has got to no new cell in the last 46 ticks. Then it never will again.
+pub spec fn is_spent(school: School, doors: [Set<Door>], struck: Int, now: Int) -> Bool {
+  opaque
+
+  every y, row in school.tiles.rows {
+    every x in 0..row.size {
+      if has_reached(school, doors, struck, now, x, y) {
+        has_reached(school, doors, struck, now - 46, x, y)
+      }
+    }
+  }
+}
+
 // Whatever is done with the doors, sound that has got to anything but a wall or a floor is in all
 // the cells around it within 46 ticks.
 pub proof fn no_door_stops_it(

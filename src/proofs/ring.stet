@@ -188,3 +188,70 @@ proof fn changes_once(
     sound.never_goes_back(school, doors, struck, then, first - 1, x, y)
   }
 }
+
+pub proof fn stays_stroke(
+  ring: Ring,
+  school: School,
+  doors: [Set<Door>],
+  next: Set<Door>,
+  struck: Int,
+) {
+  require ring.is_stroke(school, doors, struck) and struck + ring.age < doors.size
+
+  claim ring.is_stroke(school, doors + [next], struck)
+
+  prove every y, row in ring.echoes.rows {
+    every x, echo in row {
+      is_true_echo(echo, school, doors + [next], struck, struck + ring.age, x, y)
+    }
+  } by {
+    prove is_true_echo(echo, school, doors, struck, struck + ring.age, x, y)
+    sound.past_is_fixed(school, doors, next, struck, struck + ring.age, x, y)
+    if echo is some(heard) {
+      sound.past_is_fixed(school, doors, next, struck, struck + heard.arrived, x, y)
+      sound.past_is_fixed(school, doors, next, struck, struck + heard.arrived - 1, x, y)
+      if heard.left is some(left) {
+        sound.past_is_fixed(school, doors, next, struck, struck + left, x, y)
+        sound.past_is_fixed(school, doors, next, struck, struck + left - 1, x, y)
+      }
+    }
+  }
+}
+
+pub proof fn touches_what_it_softens(
+  ring: Ring,
+  school: School,
+  doors: [Set<Door>],
+  struck: Int,
+  x: Int,
+  y: Int,
+) {
+  require ring.is_stroke(school, doors, struck)
+
+  claim ring.is_touching(x, y) == is_softening(school, doors, struck, struck + ring.age, x, y)
+
+  prove has_shape_of(ring.echoes, school)
+
+  if is_inside(school, x, y) {
+    reads_the_past(ring, school, doors, struck, struck + ring.age, x, y)
+    reads_the_past(ring, school, doors, struck, struck + ring.age - 24, x, y)
+  }
+}
+
+pub proof fn quiet_ring_is_spent(ring: Ring, school: School, doors: [Set<Door>], struck: Int) {
+  require ring.is_stroke(school, doors, struck) and ring.is_quiet()
+
+  claim is_spent(school, doors, struck, struck + ring.age)
+
+  spec now = struck + ring.age
+  prove every y, row in school.tiles.rows {
+    every x in 0..row.size {
+      if has_reached(school, doors, struck, now, x, y) {
+        has_reached(school, doors, struck, now - 46, x, y)
+      }
+    }
+  } by {
+    reads_the_past(ring, school, doors, struck, now, x, y)
+    reads_the_past(ring, school, doors, struck, now - 46, x, y)
+  }
+}
