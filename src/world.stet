@@ -3,6 +3,9 @@
 import ./grid { Spot, Way }
 import ./ring { Ring }
 import ./school { Door, School }
+import ./sound { is_soft, is_softening, is_spent }
+
+part proofs/world
 
 pub const stroke_ticks = 80
 
@@ -15,20 +18,75 @@ pub type World {
   pub readonly open_doors: Set<Door>,
   pub readonly now: Size,
   pub readonly rings: List<Ring>,  // the oldest first
+  // the doors that were open at each tick, from 0
+  pub readonly door_log: ProofOnly<List<Set<Door>>>,
+}
+  claim @door_log.size == @now + 1
+
+  // Each ring is one of the bell's strokes, and each stroke so far has its ring, unless it's spent.
+  claim are_strokes(@rings, @school, @door_log, @now)
+  claim has_every_stroke(@rings, @school, @door_log, @now, @now)
+
+spec fn are_strokes(rings: [Ring], school: School, doors: [Set<Door>], now: Int) -> Bool {
+  opaque
+
+  (every ring in rings {
+    ring.age <= now and (now - ring.age) % 80 == 0 and ring.is_stroke(school, doors, now - ring.age)
+  })
+    and every j in 0..rings.size {
+      every i in 0..j { rings[i].age > rings[j].age }
+    }
+}
+
+// This is about the strokes up to the tick `last`.
+spec fn has_every_stroke(
+  rings: [Ring],
+  school: School,
+  doors: [Set<Door>],
+  now: Int,
+  last: Int,
+) -> Bool {
+  opaque
+
+  every struck in 0..=last {
+    if struck % 80 == 0 {
+      is_spent(school, doors, struck, now) or any ring in rings { ring.age == now - struck }
+    }
+  }
 }
 
 pub fn World.new(school: Frozen<School>) -> World {
-  World { school, open_doors: school.doors_left_open, now: 0, rings: [Ring.strike(school)] }
+  claim identical(result.school, school) and result.now == 0
+  claim identical(result.open_doors, school.doors_left_open)
+
+  first = Ring.strike(school)
+  proof ring.new_ring_is_stroke(first, school, [school.doors_left_open], 0)
+  World {
+    school,
+    open_doors: school.doors_left_open,
+    now: 0,
+    rings: [first],
+    door_log: proof_only([school.doors_left_open]),
+  }
 }
 
 pub fn World.tick(edit self) {
   claim @now == old @now + 1
   claim identical(@school, old @school) and identical(@open_doors, old @open_doors)
+  claim identical(@door_log, old @door_log + [@open_doors])
 
   @now += 1
+  @door_log = proof_only(@door_log + [@open_doors])
   for edit ring in @rings { ring.spread(@school, @open_doors) }
+  proof spreading_keeps_strokes(old @rings, @rings, @school, old @door_log, @open_doors, old @now)
+
+  spec spread = @rings
   @rings.retain(ring => not ring.has_faded())
+  proof fading_keeps_strokes(spread, @rings, @school, @door_log, @now)
+
+  spec kept = @rings
   if @now % stroke_ticks == 0 { @rings.push(Ring.strike(@school)) }
+  proof striking_keeps_strokes(kept, @rings, @school, @door_log, @now)
 }
 
 // Opens a shut door, or shuts an open one.
@@ -49,7 +107,9 @@ pub data Touch { way: Way, ticks_ago: Int }
 // Returns the ring that's passing through a cell. If there are several, it's the latest stroke's.
 pub fn World.touch(self, spot: Spot) -> Touch? {
   claim (result is not none) == @rings.any(ring => ring.touch(spot) is not none)
+  claim (result is not none) == is_soft(@school, @door_log, @now, spot.x, spot.y)
 
+  proof rings_touch_what_is_soft(self, spot.x, spot.y)
   for ring in reverse @rings {
     if ring.touch(spot) is some(echo) {
       return Touch { way: echo.way, ticks_ago: ring.age - echo.arrived }
@@ -79,6 +139,10 @@ pub fn World.stuff(self, spot: Spot) -> Stuff {
   claim (result == :open) == @is_open(spot)
   claim (result == :hard)
     == (not @is_open(spot) and not @rings.any(ring => ring.touch(spot) is not none))
+
+  // A solid cell is jelly for just the 24 ticks after each stroke's quickest route gets to it.
+  claim (result is :jelly_wall | :jelly_floor)
+    == (not @is_open(spot) and is_soft(@school, @door_log, @now, spot.x, spot.y))
 
   if @is_open(spot) { return :open }
   if @touch(spot) is none { return :hard }
