@@ -26,6 +26,7 @@
 - Only walls, grilles and shut doors can be squeezed through, and only sideways. You don't fall or
   jump while you're in one. Their tops bounce like floors.
 - A ring doesn't move someone who is standing, and doesn't carry anyone into a wall.
+- Where two rings overlap, the one from the later stroke carries you.
 - A jump counts up to 3 ticks after leaving a ledge, or before landing.
 - A door can't be worked from a doorway, or from inside a wall.
 - An escape that ties with the best leaves the old ghost in place.

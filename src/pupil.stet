@@ -1,5 +1,5 @@
 // The player's body, which fills one cell, and how it moves.
-import ./grid { Spot, Unit }
+import ./grid { Spot, Unit, Way }
 import ./ring { straight_ticks }
 import ./world { World }
 
@@ -19,6 +19,7 @@ const grace_ticks = 3
 type Offset = Int where 0 <= it < cell
 type Speed = Int where -cell <= it <= cell
 pub type Rise = Int where -fall_speed <= it <= bounce_speed
+type Spring = Int where jump_speed <= it <= bounce_speed
 type Grace = Int where 0 <= it <= grace_ticks + 1
 
 // `heading` is -1 for left and 1 for right.
@@ -31,9 +32,9 @@ pub type Pupil {
   across: Offset = cell / 2,  // from the cell's left edge
   height: Offset = 0,         // from its bottom
   pub readonly rise: Rise = 0,
-  footing: Grace = 0,         // ticks left in which a jump is possible
-  spring: Rise = jump_speed,  // how fast that jump would be
-  wish: Grace = 0,            // ticks left in which one is wanted
+  footing: Grace = 0,           // ticks left in which a jump is possible
+  spring: Spring = jump_speed,  // how fast that jump would be
+  wish: Grace = 0,              // ticks left in which one is wanted
 }
 
 pub fn Pupil.new(at: Spot) -> Pupil { Pupil { at } }
@@ -49,6 +50,28 @@ pub spec fn has_room(pupil: Pupil, world: World) -> Bool {
 }
 
 pub fn Pupil.is_caught(self, world: World) -> Bool { world.stuff(@at) == :hard }
+
+// How far the pupil is to the right and downward, in twentieths of a cell.
+spec fn exact_x(pupil: Pupil) -> Int { 20 * pupil.at.x + pupil.across }
+spec fn exact_y(pupil: Pupil) -> Int { 20 * pupil.at.y - pupil.height }
+
+spec fn wants_to_jump(pupil: Pupil, controls: Controls) -> Bool { controls.jumps or pupil.wish > 1 }
+
+// The way of the ring that the pupil is in, unless they stay on their feet.
+spec fn carried(pupil: Pupil, world: World, controls: Controls) -> Way? {
+  if pupil.is_standing(world) and not wants_to_jump(pupil, controls) { return none }
+  world.touch(pupil.at)?.way
+}
+
+spec fn is_open_at(to_x: Int, y: Int, world: World) -> Bool {
+  every x: Int {
+    if 20 * x <= to_x < 20 * x + 20 { world.is_open(Spot { x, y }) }
+  }
+}
+
+spec fn is_in_midair(spot: Spot, world: World) -> Bool {
+  world.is_open(spot) and world.is_open(spot.step(:up)) and world.is_open(spot.step(:down))
+}
 
 // Moves on by one tick.
 pub fn Pupil.step(edit self, world: World, controls: Controls) {
@@ -69,6 +92,19 @@ pub fn Pupil.step(edit self, world: World, controls: Controls) {
       and world.stuff(Spot { x: @at.x, y: old @at.y }) != :hard
   }
 
+  // A ring adds its own speed, a cell in 4 ticks, to the pupil's, whichever way it's going. Across,
+  // that's whenever it takes them somewhere open.
+  spec way = carried(old self, world, controls)
+  spec to_x = exact_x(old self) + 8 * controls.heading + 5 * (way?.dx else 0)
+  claim if world.is_open(old @at) and is_open_at(to_x, old @at.y, world) { exact_x(self) == to_x }
+
+  // Up and down, this leaves out the tick of a jump, and those with anything solid above or below.
+  spec is_flying = world.is_open(old @at)
+    and not ((old self).is_standing(world) or wants_to_jump(old self, controls))
+  claim if is_flying and is_in_midair(Spot { x: @at.x, y: old @at.y }, world) {
+    exact_y(self) == exact_y(old self) - old @rise + 5 * (way?.dy else 0)
+  }
+
   if @entered_from is some(side) {
     if @is_caught(world) {
       self = Pupil.new(side)
@@ -80,7 +116,11 @@ pub fn Pupil.step(edit self, world: World, controls: Controls) {
   }
 
   @take_off(world, controls.jumps)
+  prove exact_x(self) == exact_x(old self) and @at == old @at
+  prove @is_standing(world)
+    == ((old self).is_standing(world) and not wants_to_jump(old self, controls))
   (drift_x, drift_y) = @drift(world)
+  prove drift_x == (way?.dx else 0) and drift_y == (way?.dy else 0)
   @move_across(world, controls.heading, controls.heading * run_speed + drift_x * carry_speed)
   if @entered_from is not none {
     // The jelly grips whoever is in it, so they don't fall.
@@ -115,6 +155,10 @@ fn Pupil.take_off(edit self, world: World, jumps: Bool) {
 
 // It takes a push to get into a wall, so a ring can't carry anyone into one.
 fn Pupil.move_across(edit self, world: World, heading: Unit, speed: Speed) {
+  claim if is_open_at(exact_x(old self) + speed, old @at.y, world) {
+    exact_x(self) == exact_x(old self) + speed
+  }
+
   across = @across + speed
   next = @at.step(if speed > 0 { :right } else { :left })
   if 0 <= across < cell {

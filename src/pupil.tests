@@ -112,6 +112,41 @@ test "a ring that's going up lifts a jump" {
   expect scene.play(wait, 30).any(spot => 11 - spot.y > 6)
 }
 
+test "a ring carries a jump whichever way it's going" {
+  way = each(Way.all)
+  var rows = List.filled(9, Text("........."))
+  rows[4] = "....B...."
+  (x, y) = (4 + 2 * way.dx, 4 + 2 * way.dy)
+  rows[y] = rows[y][..x] + "@" + rows[y][x + 1..]
+  var scene = Scene.new(rows.map(row => row[..]))
+  for _ in 0..12 { scene.world.tick() }
+  scene.pupil.height = 10
+  _ = scene.play(wait)
+  expect (scene.pupil.across, scene.pupil.height) == (10 + 5 * way.dx, 10 - 5 * way.dy)
+}
+
+test "a ring that's going left carries a jump as far as one that's going right" {
+  air = ".".repeat(60)
+  ground = "@.........B".pad_start(60, '.')
+  var scene = Scene.new([air, air, air, air, air, air, air, air, ground, "=".repeat(60)])
+  _ = scene.play(wait, 52) + scene.play(jump)
+  expect scene.play(wait, 119).last()?.x == 49 - 120 / straight_ticks
+}
+
+// The first stroke finds the doors shut, and comes round from the right at tick 82. The second
+// finds them open, and comes from the left at tick 96.
+test "where two rings overlap, the later stroke's carries" {
+  (ticks, drift) = each((94, -5), (95, 5), (104, 5))
+  var scene = Scene.new(["BD.D@.......", ".##########.", "............"])
+  _ = scene.play(wait, 82)
+  for door in [1, 2] { scene.world.swing(door) }
+  _ = scene.play(wait, ticks - 82) + scene.play(jump)
+  at = scene.pupil.at
+  expect scene.world.rings.count(ring => ring.touch(at) is not none)
+    == if drift > 0 { 2 } else { 1 }
+  expect scene.pupil.across == 10 + drift
+}
+
 test "a runner outruns a ring" {
   var scene = hall()
   _ = scene.play(wait, 36)

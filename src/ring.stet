@@ -236,6 +236,7 @@ pub spec fn Ring.is_touching(self, x: Int, y: Int) -> Bool {
 // Returns the sound in this cell, for as long as it keeps the cell soft.
 pub fn Ring.touch(self, spot: Spot) -> Echo? {
   claim (result is not none) == @is_touching(spot.x, spot.y)
+  claim if result is not none { result == @echoes.rows[spot.y][spot.x] }
 
   echo = try try @echoes.at(spot.x, spot.y)
   if @age - echo.arrived < soft_ticks { echo } else { none }

@@ -108,6 +108,16 @@ pub data Touch { way: Way, ticks_ago: Int }
 pub fn World.touch(self, spot: Spot) -> Touch? {
   claim (result is not none) == @rings.any(ring => ring.touch(spot) is not none)
   claim (result is not none) == is_soft(@school, @door_log, @now, spot.x, spot.y)
+  claim if result is some(touch) {
+    any ring in @rings {
+      ring.touch(spot) is some(echo)
+        and touch.way == echo.way
+        and touch.ticks_ago == ring.age - echo.arrived
+        and every other in @rings {
+          other.age >= ring.age or not other.is_touching(spot.x, spot.y)
+        }
+    }
+  }
 
   proof rings_touch_what_is_soft(self, spot.x, spot.y)
   for ring in reverse @rings {
