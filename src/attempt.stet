@@ -15,6 +15,7 @@ pub type Attempt {
 }
   // The pupil is never inside anything hard, and has somewhere to be put back to.
   claim @world.stuff(@pupil.at) != :hard and has_room(@pupil, @world)
+  claim @world.school.tile(@pupil.at) is some(tile) and tile != :floor
 
   claim @trail.size == @world.now + 1 and @trail.last() == @pupil.at
 
@@ -28,6 +29,8 @@ pub fn Attempt.tick(edit self, controls: Controls) {
   require not @has_escaped()
 
   claim @trail == old @trail + [@pupil.at]
+  claim identical(@world.school, old @world.school)
+  claim identical(@world.door_log, old @world.door_log + [@world.open_doors])
 
   // Being caught costs nothing but time: the run goes on, from the side that the pupil came in by.
   claim identical(@world.open_doors, old @world.open_doors)

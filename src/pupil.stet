@@ -46,7 +46,10 @@ pub fn Pupil.is_standing(self, world: World) -> Bool {
 // The pupil is in the open, or else in a wall, with an open cell on the same row to go back to.
 pub spec fn has_room(pupil: Pupil, world: World) -> Bool {
   side = pupil.entered_from else return world.is_open(pupil.at)
-  world.is_open(side) and side.y == pupil.at.y and not world.is_open(pupil.at)
+  world.is_open(side)
+    and side.y == pupil.at.y
+    and not world.is_open(pupil.at)
+    and world.school.tile(pupil.at) != :floor
 }
 
 pub fn Pupil.is_caught(self, world: World) -> Bool { world.stuff(@at) == :hard }
@@ -90,6 +93,11 @@ pub fn Pupil.step(edit self, world: World, controls: Controls) {
     -1 <= @at.x - old @at.x <= 1
       and -1 <= @at.y - old @at.y <= 1
       and world.stuff(Spot { x: @at.x, y: old @at.y }) != :hard
+  }
+
+  // Nothing solid is ever passed upward or downward, even when it's jelly.
+  claim if @at.y != old @at.y {
+    world.is_open(Spot { x: @at.x, y: old @at.y }) and world.is_open(@at)
   }
 
   // A ring adds its own speed, a cell in 4 ticks, to the pupil's, whichever way it's going. Across,

@@ -3,7 +3,7 @@
 import ./grid { Spot, Way }
 import ./ring { Ring }
 import ./school { Door, School }
-import ./sound { is_soft, is_softening, is_spent }
+import ./sound { is_inside, is_soft, is_softening, is_spent }
 
 part proofs/world
 
@@ -137,6 +137,13 @@ pub fn World.is_holding_sound(self, spot: Spot) -> Bool {
 
 // Whether there's room to stand in a cell, ring or no ring.
 pub fn World.is_open(self, spot: Spot) -> Bool {
+  claim result
+    == (is_inside(@school, spot.x, spot.y) and match @school.tiles.rows[spot.y][spot.x] {
+      :air | :gate => true
+      :door(door) => @open_doors.has(door)
+      :wall | :grille | :floor => false
+    })
+
   match @school.tile(spot) {
     some(:air) | some(:gate) => true
     some(:door(door)) => @open_doors.has(door)
@@ -153,6 +160,10 @@ pub fn World.stuff(self, spot: Spot) -> Stuff {
   // A solid cell is jelly for just the 24 ticks after each stroke's quickest route gets to it.
   claim (result is :jelly_wall | :jelly_floor)
     == (not @is_open(spot) and is_soft(@school, @door_log, @now, spot.x, spot.y))
+  claim if result is :jelly_wall | :jelly_floor {
+    is_inside(@school, spot.x, spot.y)
+      and (result == :jelly_floor) == (@school.tiles.rows[spot.y][spot.x] == :floor)
+  }
 
   if @is_open(spot) { return :open }
   if @touch(spot) is none { return :hard }
