@@ -2,6 +2,7 @@
 import ./school { School }
 
 // A ghost is saved under its level's name, so a level whose plan changes needs a new one.
+// levels.tests records which plan each name stands for.
 pub table Level | title: Str          | hint: Str {
   infants       | "The Infants"       | "Push into a wall while it's jelly. Jump off a jelly floor to go high."
   gym           | "The Gym"           | "Jump as a ring passes, and it carries you along with it."

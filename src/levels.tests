@@ -1,8 +1,56 @@
+import crc
 import ./attempt { Attempt }
 import ./grid { Spot }
 import ./pupil { Controls, Pupil }
 import ./routes
 import ./world { World, stroke_ticks }
+
+// Each name that a player's ghost may be saved under, and the CRC-32 of the plan that it ran in.
+// Never edit or remove a line. If you change a plan, rename its level and add a line, or else the
+// old ghost and best time would be shown in a school that they didn't run in.
+const names_in_use: List<(Text, u32)> = [
+  ("infants", 0x9cad8bb7),
+  ("gym", 0x82b37b4b),
+  ("corridor", 0x8ee172df),
+  ("big_school", 0x9ea72b34),
+]
+
+// The names above whose levels have been changed or taken out. Their ghosts are no longer shown.
+const retired_names: List<Text> = []
+
+// Draws the plan again from the school, so that this also notices a change in how plans are read.
+fn plan_of(school: School) -> Text {
+  var plan = ""
+  for y, row in school.tiles.rows {
+    for x, tile in row {
+      spot = Spot { x, y }
+      plan.add(match tile {
+        :air => if spot == school.bell { "B" } else if spot == school.start { "@" } else { "." }
+        :wall => "#"
+        :grille => ":"
+        :floor => "="
+        :gate => "G"
+        :door(door) => if school.doors_left_open.has(door) { "d" } else { "D" }
+      })
+    }
+
+    plan.add("\n")
+  }
+
+  plan
+}
+
+test "a level whose plan changes gets a new name" {
+  level = each(Level.all)
+  checksums = names_in_use.filter(((name, _)) => name == level.name).map(entry => entry.1)
+  expect checksums == [crc.crc32(0, plan_of(level.school()))]
+}
+
+test "no level loses its ghosts by being renamed unawares" {
+  for (name, _) in names_in_use {
+    expect (Level.from_name(name) is none) == retired_names.has(name)
+  }
+}
 
 test "each level can be escaped at a person's pace" {
   level = each(Level.all)
