@@ -3,6 +3,7 @@ import ./attempt { Attempt }
 import ./grid { Spot }
 import ./pupil { Controls, Pupil }
 import ./routes
+import ./school { Door }
 import ./world { World, stroke_ticks }
 
 // Each name that a player's ghost may be saved under, and the CRC-32 of the plan that it ran in.
@@ -55,21 +56,40 @@ test "no level loses its ghosts by being renamed unawares" {
 test "each level can be escaped at a person's pace" {
   level = each(Level.all)
   school = level.school()
-  route = routes.find_route(routes.settled_worlds(school), school.start, Set())
-    else panic("there's no way out")
+  worlds = routes.settled_worlds(World.new(school))
+  route = routes.find_route(worlds, school.start, Set()) else panic("there's no way out")
 
   var attempt = Attempt.new(school)
-  for controls in List.filled(routes.settled, Controls {}) + route {
+  for controls in List.filled(worlds[0].now, Controls {}) + route {
     if not attempt.has_escaped() { attempt.tick(controls) }
   }
 
   expect attempt.has_escaped()
 }
 
-test "there's a way out from every cell that can be stood on" {
+fn doors_of(school: School) -> List<Door> {
+  var doors = List<Door>()
+  for row in school.tiles.rows {
+    for tile in row {
+      if tile is :door(door) { doors.push_unique(door) }
+    }
+  }
+
+  doors
+}
+
+// The search works no door, so this holds even where the pupil can't get back to one.
+test "there's a way out from every cell that can be stood on, however the doors are left" {
   set_time_limit(120s)
-  worlds = routes.settled_worlds(each(Level.all).school())
-  world = worlds[0]
+  school = each(Level.all).school()
+  doors = doors_of(school)
+  worked = each(0..(1 << doors.size))
+  var world = World.new(school)
+  for bit, door in doors {
+    if ((worked >> bit) & 1) == 1 { world.swing(door) }
+  }
+
+  worlds = routes.settled_worlds(world)
   var safe = Set<Spot>(), traps = List<Spot>()
   for x in reverse 0..world.school.tiles.width() {
     for y in 0..world.school.tiles.height() {

@@ -2,13 +2,9 @@
 // a second, and it leaves the doors alone.
 import ./grid { Spot }
 import ./pupil { Controls, Pupil }
-import ./school { School }
 import ./world { World, stroke_ticks }
 
 const move_ticks = 4
-
-// By this tick, the rings have settled into the same pattern at every stroke.
-pub const settled = 8 * stroke_ticks
 
 const moves = [
   Controls { heading: 1 },
@@ -19,15 +15,19 @@ const moves = [
   Controls { jumps: true },
 ]
 
-// Returns the world at each tick of one stroke, from `settled` on.
-pub fn settled_worlds(school: Frozen<School>) -> List<World> {
-  var world = World.new(school), worlds = List<World>()
-  while worlds.size < stroke_ticks {
-    if world.now >= settled { worlds.push(world) }
-    world.tick()
-  }
+// Leaves the doors alone until the rings make the same pattern at every stroke, and returns the
+// world at each tick of one such stroke.
+pub fn settled_worlds(take world: World) -> List<World> {
+  while world.now % stroke_ticks != 0 { world.tick() }
+  loop {
+    var worlds = List<World>()
+    for _ in 0..stroke_ticks {
+      worlds.push(world)
+      world.tick()
+    }
 
-  worlds
+    if world.rings == worlds[0].rings { return worlds }
+  }
 }
 
 data Node { pupil: Pupil, ticks: Size, parent: Size, move: Controls }
