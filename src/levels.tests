@@ -1,4 +1,5 @@
 import crc
+import random
 import ./attempt { Attempt }
 import ./grid { Spot }
 import ./pupil { Controls, Pupil }
@@ -53,18 +54,45 @@ test "no level loses its ghosts by being renamed unawares" {
   }
 }
 
-test "each level can be escaped at a person's pace" {
-  level = each(Level.all)
-  school = level.school()
-  worlds = routes.settled_worlds(World.new(school))
-  route = routes.find_route(worlds, school.start, Set()) else panic("there's no way out")
+// Waits for the rings to settle, and returns the controls that take this very attempt to the gate.
+fn wait_for_way_out(edit attempt: Attempt) -> List<Controls> {
+  worlds = routes.settled_worlds(attempt.world)
+  attempt.follow(List.filled(worlds[0].now - attempt.world.now, Controls {}))
+  if attempt.has_escaped() { return [] }
+  routes.find_route(worlds, attempt.pupil, Set()) else panic("there's no way out")
+}
 
-  var attempt = Attempt.new(school)
-  for controls in List.filled(worlds[0].now, Controls {}) + route {
-    if not attempt.has_escaped() { attempt.tick(controls) }
+fn Attempt.follow(edit self, route: [Controls]) {
+  for controls in route {
+    if not @has_escaped() { @tick(controls) }
   }
+}
 
+test "each level can be escaped at a person's pace" {
+  var attempt = Attempt.new(each(Level.all).school())
+  route = wait_for_way_out(edit attempt)
+  attempt.follow(route)
   expect attempt.has_escaped()
+}
+
+// The random play may end in mid-air or inside a wall, with any doors worked at any time.
+test "there's still a way out after going part of the way, and then playing at random" {
+  set_time_limit(120s)
+  var on_route = Attempt.new(each(Level.all).school()), rng = random.new(1)
+  route = wait_for_way_out(edit on_route)
+  for leg in route.chunks(route.size.ceil_div(8)) {
+    var attempt = copy on_route
+    for _ in 0..12 {
+      if rng.below(2) == 0 { attempt.swing_door() }
+      controls = Controls { heading: rng.below(3) - 1, jumps: rng.below(2) == 0 }
+      attempt.follow(List.filled(1 + rng.below(30), controls))
+    }
+
+    rest = wait_for_way_out(edit attempt)
+    attempt.follow(rest)
+    expect attempt.has_escaped()
+    on_route.follow(leg)
+  }
 }
 
 fn doors_of(school: School) -> List<Door> {
@@ -95,7 +123,7 @@ test "there's a way out from every cell that can be stood on, however the doors 
     for y in 0..world.school.tiles.height() {
       spot = Spot { x, y }
       if world.is_open(spot) and Pupil.new(spot).is_standing(world) {
-        if routes.find_route(worlds, spot, safe) is none {
+        if routes.find_route(worlds, Pupil.new(spot), safe) is none {
           traps.push(spot)
         } else {
           safe.add(spot)
@@ -110,7 +138,7 @@ test "there's a way out from every cell that can be stood on, however the doors 
 test "no level can be escaped without the jelly" {
   school = each(Level.all).school()
   before_any_ring = List.filled(stroke_ticks, World.new(school))
-  expect routes.find_route(before_any_ring, school.start, Set()) is none
+  expect routes.find_route(before_any_ring, Pupil.new(school.start), Set()) is none
 }
 
 test "a gate is at the edge, so a bounce can't carry anyone past it" {

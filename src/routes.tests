@@ -33,9 +33,9 @@ pub fn settled_worlds(take world: World) -> List<World> {
 data Node { pupil: Pupil, ticks: Size, parent: Size, move: Controls }
 
 // Returns the controls for each tick of a route to the gate, or to a stand on one of the `safe`
-// cells. The route may go on for a few ticks past the gate.
-pub fn find_route(worlds: [World], start: Spot, safe: Set<Spot>) -> List<Controls>? {
-  var nodes: List<Node> = [Node { pupil: Pupil.new(start), ticks: 0, parent: 0, move: Controls {} }]
+// cells. It sets off in `worlds[0]`, and may go on for a few ticks past the gate.
+pub fn find_route(worlds: [World], start: Pupil, safe: Set<Spot>) -> List<Controls>? {
+  var nodes: List<Node> = [Node { pupil: start, ticks: 0, parent: 0, move: Controls {} }]
   var seen = Set<(Spot, Int, Int, Bool)>(), next: Size = 0
   while next < nodes.size {
     from = nodes[next]
