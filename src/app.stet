@@ -1,7 +1,7 @@
 // The game as a whole: the menu, the run that's on, and what each command does. This module knows
 // nothing about the screen or the clock.
 import ./attempt { Attempt }
-import ./ghosts { Ghost, Ghosts, keeps_bests }
+import ./ghosts { Ghost, Ghosts, best_of, is_merge, keeps_bests }
 import ./grid { Unit }
 import ./levels { Level }
 import ./pupil { Controls }
@@ -33,22 +33,42 @@ pub type App {
   // Nothing that the player does loses a best escape.
   claim every method { keeps_bests(old @ghosts, @ghosts) }
 
+  // A run is in the chosen level's school, so its ghost is kept under the right name.
+  claim if @play is some(play) { identical(play.attempt.world.school, @level.school()) }
+
+  // No escape is missed. Once the pupil is at the gate, the level's best is at least as quick.
+  claim if @play is some(play) { (play.phase == :escaped) == play.attempt.has_escaped() }
+  claim if @play is some(play) and play.phase == :escaped {
+    @ghosts.by_level.get(@level.name) is some(best) and best.trail.size <= play.attempt.trail.size
+  }
+
 pub fn App.new() -> App { App {} }
 
-pub fn App.add_ghosts(edit self, ghosts: Ghosts) { @ghosts.merge(ghosts) }
+pub fn App.add_ghosts(edit self, ghosts: Ghosts) {
+  claim is_merge(@ghosts, old @ghosts, ghosts) and @storage == old @storage
+
+  @ghosts.merge(ghosts)
+}
 
 pub fn App.is_running(self) -> Bool { @play?.phase == :running }
 
 pub fn App.obey(edit self, command: Command) {
+  claim identical(@ghosts, old @ghosts) and @storage == old @storage
+
+  // A command either leaves a run's trail and its rival alone, or starts afresh against the best.
+  claim if @play is some(play) {
+    (old @play is some(was) and play.attempt.trail == was.attempt.trail and play.rival == was.rival)
+      or (play.attempt.world.now == 0 and play.rival == @ghosts.by_level.get(@level.name))
+  }
+
   phase = @play?.phase else return @obey_in_menu(command)
   match command {
     :back => @play = none
     :restart => @start()
     :confirm if phase == :escaped => {
+      @play = none
       is_last = Int(@level) == Level.all.size - 1
-      if is_last {
-        @play = none
-      } else {
+      if not is_last {
         @choose(1)
         @start()
       }
@@ -58,6 +78,8 @@ pub fn App.obey(edit self, command: Command) {
 }
 
 fn App.obey_in_menu(edit self, command: Command) {
+  proved require @play is none
+
   match command {
     :up => @choose(-1)
     :down => @choose(1)
@@ -67,6 +89,8 @@ fn App.obey_in_menu(edit self, command: Command) {
 }
 
 fn App.choose(edit self, step: Unit) {
+  proved require @play is none
+
   @level = Level.all[(Int(@level) + step).floor_mod(Level.all.size)]
 }
 
@@ -95,6 +119,32 @@ fn Play.obey(edit self, command: Command) {
 }
 
 pub fn App.tick(edit self) {
+  claim @level == old @level and @play?.rival == (old @play)?.rival
+  claim if old @play is some(was) {
+    @play is some(play)
+      and play.attempt.trail
+        == if was.phase == :running {
+          was.attempt.trail + [play.attempt.pupil.at]
+        } else {
+          was.attempt.trail
+        }
+  }
+
+  // The run that has just reached the gate is offered as its level's ghost, and nothing else is.
+  claim if (old self).is_running() and @play is some(play) and play.attempt.has_escaped() {
+    @ghosts.by_level.get(@level.name)
+      == best_of((old @ghosts).by_level.get(@level.name), Ghost { trail: play.attempt.trail })
+  } else {
+    identical(@ghosts, old @ghosts)
+  }
+
+  claim every other: Text {
+    other == @level.name or @ghosts.by_level.get(other) == (old @ghosts).by_level.get(other)
+  }
+
+  // A new best is due to be saved.
+  claim @storage == :save_due or (identical(@ghosts, old @ghosts) and @storage == old @storage)
+
   edit play = @play else return
   if play.phase != :running { return }
 

@@ -20,6 +20,8 @@ pub type Attempt {
   claim @trail.size == @world.now + 1 and @trail.last() == @pupil.at
 
 pub fn Attempt.new(school: Frozen<School>) -> Attempt {
+  claim identical(result.world.school, school) and result.trail == [school.start]
+
   Attempt { world: World.new(school), pupil: Pupil.new(school.start), trail: [school.start] }
 }
 
