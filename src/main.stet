@@ -16,12 +16,21 @@ data Options is cli.Cli {}
 // How long the program has to finish after a signal such as SIGTERM.
 const time_to_stop = 5s
 
+claim never uses files except [ghost_file.load, ghost_file.save]
+
 fn load_ghosts(edit app: App) {
   app.add_ghosts(ghost_file.load()) catch e { app.storage = :unreadable("{e}") }
 }
 
 // The game goes on after a failure. The next save is at the next best escape, or at the end.
 fn save_ghosts(edit app: App) {
+  claim before ghost_file.save(ghosts) { identical(ghosts, old app.ghosts) }
+  claim if ghost_file.save returned _ {
+    app.storage == :up_to_date
+  } else {
+    app.storage is :not_saved(_)
+  }
+
   app.storage = :up_to_date
   app.add_ghosts(ghost_file.save(app.ghosts)) catch e { app.storage = :not_saved("{e}") }
 }
