@@ -60,6 +60,9 @@ fn main() -> u8 {
   }
 
   if app.storage is :save_due | :not_saved(_) { save_ghosts(edit app) }
+
+  // Even an escape at the very moment of quitting has had its save.
+  prove app.storage != :save_due
   if app.storage is :not_saved(reason) {
     return io.report(1, "jelly-bell: can't save your ghost: {reason}")
   }

@@ -96,3 +96,27 @@ test "a damaged file is reported and left alone, and the game can still be playe
   expect main() == 1 and Fs.files[ghost_path] == damaged
   expect Stdout.out.contains("Can't read the ghosts") and has_shown_an_escape()
 }
+
+test "a save that failed is tried again at the end, however the game ends" {
+  run_as_written()
+  Fs.free_bytes = 0
+  type_an_escape()
+  ending = each("q", "Ctrl-C", "signal", "broken terminal")
+  if ending == "signal" {
+    Signals.after(23s, :term)
+  } else {
+    Stdin.after(23s, if ending == "Ctrl-C" { "\x03" } else { "q" })
+  }
+
+  _ = tasks.all(
+    () => main(),
+    () => {
+      _ = tasks.sleep(22s)
+      expect has_shown_an_escape() and saved_ticks() is none
+      Fs.free_bytes = 1_000_000
+      if ending == "broken terminal" { (Terminal.attached, Stdout.lost) = (false, true) }
+    },
+  )
+
+  expect saved_ticks() is not none
+}
