@@ -60,9 +60,16 @@ fn main() -> u8 {
   }
 
   if app.storage is :save_due | :not_saved(_) { save_ghosts(edit app) }
+  report_ending(app, ending)
+}
 
+// Returns the exit code.
+fn report_ending(app: App, ending: ui.Ending) -> u8 {
   // Even an escape at the very moment of quitting has had its save.
-  prove app.storage != :save_due
+  proved require app.storage != :save_due
+
+  claim if app.storage is :not_saved(_) { result == 1 }
+
   if app.storage is :not_saved(reason) {
     return io.report(1, "jelly-bell: can't save your ghost: {reason}")
   }
