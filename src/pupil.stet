@@ -124,11 +124,12 @@ pub fn Pupil.step(edit self, world: World, controls: Controls) {
   }
 
   @take_off(world, controls.jumps)
-  prove exact_x(self) == exact_x(old self) and @at == old @at
+
+  // A jump leaves the ground at once, so the ring carries it from its first tick.
   prove @is_standing(world)
     == ((old self).is_standing(world) and not wants_to_jump(old self, controls))
+
   (drift_x, drift_y) = @drift(world)
-  prove drift_x == (way?.dx else 0) and drift_y == (way?.dy else 0)
   @move_across(world, controls.heading, controls.heading * run_speed + drift_x * carry_speed)
   if @entered_from is not none {
     // The jelly grips whoever is in it, so they don't fall.

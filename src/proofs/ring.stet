@@ -19,7 +19,6 @@ pub proof fn spread_ring_is_stroke(
 
   claim ring.is_stroke(school, doors, struck)
 
-  prove has_shape_of(before.echoes, school) and has_shape_of(ring.echoes, school)
   prove every y, row in ring.echoes.rows {
     every x, echo in row {
       is_true_echo(echo, school, doors, struck, struck + ring.age, x, y)
@@ -46,11 +45,7 @@ proof fn next_echo_is_true(
   claim is_true_echo(ring.echoes.rows[y][x], school, doors, struck, struck + ring.age, x, y)
 
   spec now = struck + ring.age
-  spec echo = ring.echoes.rows[y][x]
   spec was = before.echoes.rows[y][x]
-  prove ring.age == before.age + 1
-  prove is_next_echo(echo, was, school.tiles.rows[y][x], doors[now], ring.age)
-  prove is_true_echo(was, school, doors, struck, now - 1, x, y)
   reads_the_past(before, school, doors, struck, now - 1, x, y)
   reads_the_past(before, school, doors, struck, now - 40, x, y)
   sound.never_goes_back(school, doors, struck, now - 1, now, x, y)
@@ -78,17 +73,6 @@ proof fn arrives_by_any_route(
   claim (ring.echoes.rows[y][x] is not none)
     == has_reached(school, doors, struck, struck + ring.age, x, y)
 
-  prove ring.age == before.age + 1
-  prove is_quickest(ring.echoes, ring.bell, ring.age, x, y, ring.echoes.rows[y][x])
-  prove is_next_echo(
-    ring.echoes.rows[y][x],
-    none,
-    school.tiles.rows[y][x],
-    doors[struck + ring.age],
-    ring.age,
-  )
-
-  reads_the_past(before, school, doors, struck, struck + before.age, x, y)
   is_due_once_left(before, ring, school, doors, struck, x, y, :right)
   is_due_once_left(before, ring, school, doors, struck, x, y, :left)
   is_due_once_left(before, ring, school, doors, struck, x, y, :up)
@@ -117,17 +101,9 @@ proof fn is_due_once_left(
   claim (due(ring.echoes, x, y, way) is some(age) and age <= ring.age)
     == has_left(school, doors, struck, then, x - way.dx, y - way.dy)
 
-  prove has_shape_of(before.echoes, school) and has_shape_of(ring.echoes, school)
   spec from_x = x - way.dx
   spec from_y = y - way.dy
   if is_inside(school, from_x, from_y) {
-    prove is_next_echo(
-      ring.echoes.rows[from_y][from_x],
-      before.echoes.rows[from_y][from_x],
-      school.tiles.rows[from_y][from_x],
-      doors[struck + ring.age],
-      ring.age,
-    )
     reads_the_past(before, school, doors, struck, then, from_x, from_y)
   }
 }
@@ -150,9 +126,6 @@ proof fn reads_the_past(
     == (ring.echoes.rows[y][x] is some(echo) and struck + echo.arrived <= then)
   claim has_left(school, doors, struck, then, x, y)
     == (ring.echoes.rows[y][x]?.left is some(left) and struck + left <= then)
-
-  prove has_shape_of(ring.echoes, school)
-  prove is_true_echo(ring.echoes.rows[y][x], school, doors, struck, struck + ring.age, x, y)
 
   sound.never_goes_back(school, doors, struck, then, struck + ring.age, x, y)
   if ring.echoes.rows[y][x] is some(echo) {
@@ -205,7 +178,6 @@ pub proof fn stays_stroke(
       is_true_echo(echo, school, doors + [next], struck, struck + ring.age, x, y)
     }
   } by {
-    prove is_true_echo(echo, school, doors, struck, struck + ring.age, x, y)
     sound.past_is_fixed(school, doors, next, struck, struck + ring.age, x, y)
     if echo is some(heard) {
       sound.past_is_fixed(school, doors, next, struck, struck + heard.arrived, x, y)
@@ -230,8 +202,6 @@ pub proof fn touches_what_it_softens(
 
   claim ring.is_touching(x, y) == is_softening(school, doors, struck, struck + ring.age, x, y)
 
-  prove has_shape_of(ring.echoes, school)
-
   if is_inside(school, x, y) {
     reads_the_past(ring, school, doors, struck, struck + ring.age, x, y)
     reads_the_past(ring, school, doors, struck, struck + ring.age - 24, x, y)
@@ -251,7 +221,6 @@ pub proof fn quiet_ring_is_spent(ring: Ring, school: School, doors: [Set<Door>],
       }
     }
   } by {
-    reads_the_past(ring, school, doors, struck, now, x, y)
     reads_the_past(ring, school, doors, struck, now - 46, x, y)
   }
 }

@@ -89,7 +89,6 @@ pub proof fn stays_spent(
     past_is_fixed(school, doors, next, struck, now - 46, x, y)
   }
 
-  prove is_spent(school, later, struck, now)
   prove every y, row in school.tiles.rows {
     every x in 0..row.size {
       if has_reached(school, later, struck, now + 1, x, y) {
@@ -105,7 +104,6 @@ pub proof fn stays_spent(
     spent_has_left(school, later, struck, now, now - 5, x + 1, y - 1)
     spent_has_left(school, later, struck, now, now - 5, x - 1, y + 1)
     spent_has_left(school, later, struck, now, now - 5, x + 1, y + 1)
-    prove has_reached(school, later, struck, now, x, y)
     never_goes_back(school, later, struck, now - 46, now - 45, x, y)
   }
 }
@@ -128,7 +126,6 @@ proof fn spent_has_left(
 
   if has_left(school, doors, struck, then, x, y) {
     never_goes_back(school, doors, struck, then, now, x, y)
-    prove has_reached(school, doors, struck, now - 46, x, y)
     never_goes_back(school, doors, struck, now - 46, then - 41, x, y)
     never_goes_back(school, doors, struck, now - 46, then - 1, x, y)
   }

@@ -18,7 +18,6 @@ proof fn spreading_keeps_strokes(
   claim has_every_stroke(rings, school, later, now + 1, now)
   claim every stroke in rings { stroke.age > 0 }
 
-  prove every i in 0..rings.size { rings[i].age == before[i].age + 1 }
   prove every i in 0..rings.size { rings[i].is_stroke(school, later, now + 1 - rings[i].age) } by {
     ring.stays_stroke(before[i], school, doors, open_doors, now - before[i].age)
     ring.spread_ring_is_stroke(before[i], rings[i], school, later, now - before[i].age)
@@ -69,11 +68,6 @@ proof fn striking_keeps_strokes(
   }
 
   claim are_strokes(rings, school, doors, now) and has_every_stroke(rings, school, doors, now, now)
-
-  if now % 80 == 0 {
-    prove rings[before.size].age == 0
-    ring.new_ring_is_stroke(rings[before.size], school, doors, now)
-  }
 }
 
 proof fn rings_touch_what_is_soft(world: World, x: Int, y: Int) {
