@@ -38,6 +38,19 @@ pub fn Attempt.tick(edit self, controls: Controls) {
   claim identical(@world.open_doors, old @world.open_doors)
   claim if @world.stuff(old @pupil.at) == :hard { some(@pupil.at) == old @pupil.entered_from }
 
+  // Otherwise they go no further than the next cell, so they can't skip over anything.
+  claim if @world.stuff(old @pupil.at) != :hard {
+    -1 <= @pupil.at.x - old @pupil.at.x <= 1
+      and -1 <= @pupil.at.y - old @pupil.at.y <= 1
+      and @world.stuff(Spot { x: @pupil.at.x, y: old @pupil.at.y }) != :hard
+  }
+
+  // In a wall, the cell to go back to is the last open one.
+  claim if not @world.is_open(@pupil.at) {
+    @pupil.entered_from
+      == if @world.is_open(old @pupil.at) { some(old @pupil.at) } else { old @pupil.entered_from }
+  }
+
   @world.tick()
   if @pupil.is_caught(@world) { @caught_at = @world.now }
   @pupil.step(@world, controls)
