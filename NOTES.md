@@ -30,5 +30,6 @@
 - A jump counts up to 3 ticks after leaving a ledge, or before landing.
 - A door can't be worked from a doorway, or from inside a wall.
 - An escape that ties with the best leaves the old ghost in place.
+- A ghost belongs to its level's name. A level whose plan changes gets a new name, and no ghost.
 - A ghost file that can't be read is reported and never overwritten, and the game can still be
   played. If a best escape still can't be saved at the end, the program says why and exits with 1.

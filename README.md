@@ -29,22 +29,46 @@ that variable is set. Delete the file to start again.
 
 ## What's proved
 
-- A ring reaches each cell just when the first sound from a neighboring cell gets there. A shut
-  door holds it for 40 ticks, or until it's opened. A ring keeps a cell soft for exactly 24 ticks.
-  Striking the bell on time, moving every ring on and dropping only spent ones are only tested.
-- You're never inside anything hard. Unless you're being put back, you move at most a cell across
-  and a cell up or down in a tick, through nothing hard. Which tiles are solid is only tested.
-- A wall that hardens round you puts you back in the last open cell that you were in, and changes
-  no door.
-- Each tick adds your position to the run's trail. An escape that's offered as a ghost is kept if
-  and only if it's the level's first or quickest, and while the game runs, no best is dropped or
-  replaced by a slower one. Offering the trail, and drawing it, are only tested.
+**Sound,** in any school, and whenever the doors are worked. src/sound.stet says what a route is.
+
+- The bell strikes every 80 ticks. A solid cell is jelly if and only if some stroke's quickest route
+  got to it in the last 24 ticks. So no ring is lost, early or late.
+- A shut door holds the sound for 40 ticks, or until it's opened, and never stops it.
+- Working a door changes that door and no other, and leaves the rings and you as they were. Which
+  door is in reach is only tested.
+
+**Moving**
+
+- Walls, grilles, floors, shut doors and everything outside the school are solid. You're never
+  inside anything hard, in a floor or outside the school. Unless you're being put back, you move at
+  most a cell across and then a cell up or down in a tick, through nothing hard.
+- A wall that hardens round you puts you back in the last open cell that you were in. The run goes
+  on, and no door changes.
+- In the air, a ring adds its own speed to yours, whichever way it's going, and of two rings it's the
+  later stroke's. That's only tested where something solid is in the way, and up or down, on the
+  tick of a jump or with something solid just above or below. What counts as standing is only tested.
+
+**Ghosts**
+
+- Each tick of a run adds your position to its trail, and no key changes the trail, short of ending
+  the run. When you reach the gate, that very trail becomes the level's ghost if and only if it's
+  the level's first or quickest. No other level's ghost changes, and a save becomes due.
+- A new run's rival is its level's best. While the game runs, no best is dropped or replaced by a
+  slower one.
+- A save writes, for each level, the quicker of the file's ghost and the game's, or the file's if
+  they tie. It doesn't write over a file that it can't read, and nothing else writes to a file.
+  Loading gives the ghosts that the file holds.
+- The proofs about the game as a whole assume that the four plans can be read, which is tested.
 
 ## What's only tested
 
-- Whole routes of sound, against a plain search, in random schools with doors that swing.
-- Running, jumping, bouncing, squeezing and being carried.
+- Reading a plan, and that a level's plan doesn't change unless its name does.
+- Jumping, bouncing and squeezing: how high and how fast, and that a soft wall can be got through.
 - That each school has a way out from every cell that you can stand on, at five key presses a
-  second and with its doors as they start. The same search finds no way out without the jelly.
-- Saving, including games that save at once, a failing disk and a damaged file.
-- The screens and keys. test/run.stet plays the built game to the gate, and then meets its ghost.
+  second, with its doors left in every possible way. That search starts from the middle of a cell,
+  once the rings have settled. Other starts, such as mid-air or inside a wall, are only sampled, by
+  random play. The same search finds no way out without the jelly, with the doors as they start.
+- That a due save is made at once, and a failed one tried again at the end. That saving and loading
+  use the same file, and cope with games that save at once and with a failing disk.
+- The screens and keys, including that the ghost is drawn where you were at the same tick.
+  test/run.stet plays the built game to the gate, and then meets its ghost.
