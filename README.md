@@ -52,7 +52,7 @@ that variable is set. Delete the file to start again.
 
 - Each tick of a run adds your position to its trail, and no key changes the trail, short of ending
   the run. When you reach the gate, that very trail becomes the level's ghost if and only if it's
-  the level's first or quickest. No other level's ghost changes, and a save becomes due.
+  the level's first or quickest. If it is, a save becomes due. No other level's ghost changes.
 - A new run's rival is its level's best. While the game runs, no best is dropped or replaced by a
   slower one.
 - A save writes, for each level, the quicker of the file's ghost and the game's, or the file's if
