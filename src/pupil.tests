@@ -100,6 +100,30 @@ test "landing on jelly bounces with no key pressed" {
   expect scene.play(wait, 40).map(spot => 8 - spot.y).max() == 6
 }
 
+// The bell is shut in under the far ledge, which is jelly from tick 6 to 29. With the shorter
+// run-up, the jump is just level with that ledge as it gets there.
+test "a jump that only just clears a gap bounces like any other" {
+  run_up = each(2, 3)
+  var scene = Scene.new(
+    List.filled(7, "............"[..]) + [
+      "@...........",
+      "==.......===",
+      ".........=B=",
+    ]
+  )
+  _ = scene.play(run, run_up) + scene.play(leap) + scene.play(run, 19)
+  expect scene.play(wait, 20).map(spot => 7 - spot.y).max() == 6
+}
+
+test "a jump that only just clears a gap doesn't hasten the next fall" {
+  run_up = each(2, 3)
+  var scene = quiet_scene(["...........", "...........", "@..........", "==.......=."])
+  _ = scene.play(run, run_up) + scene.play(leap) + scene.play(run, 19)
+  expect scene.pupil.is_standing(scene.world)
+  while scene.pupil.at.x < 10 { _ = scene.play(run) }
+  expect scene.pupil.rise == -1
+}
+
 test "a ring carries a jump along at its own speed" {
   var scene = hall()
   _ = scene.play(wait, 52) + scene.play(jump)
