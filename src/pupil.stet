@@ -60,10 +60,32 @@ spec fn exact_y(pupil: Pupil) -> Int { 20 * pupil.at.y - pupil.height }
 
 spec fn wants_to_jump(pupil: Pupil, controls: Controls) -> Bool { controls.jumps or pupil.wish > 1 }
 
+// Whether the pupil begins a tick off the ground, or by leaving it, and not in a wall.
+spec fn is_airborne(pupil: Pupil, world: World, controls: Controls) -> Bool {
+  world.is_open(pupil.at) and (not pupil.is_standing(world) or wants_to_jump(pupil, controls))
+}
+
 // The way of the ring that the pupil is in, unless they stay on their feet.
 spec fn carried(pupil: Pupil, world: World, controls: Controls) -> Way? {
-  if pupil.is_standing(world) and not wants_to_jump(pupil, controls) { return none }
-  world.touch(pupil.at)?.way
+  if is_airborne(pupil, world, controls) { world.touch(pupil.at)?.way } else { none }
+}
+
+spec fn is_on_top(pupil: Pupil, world: World) -> Bool {
+  world.is_open(pupil.at) and pupil.height == 0 and not world.is_open(pupil.at.step(:down))
+}
+
+spec fn is_on_jelly(pupil: Pupil, world: World) -> Bool {
+  world.stuff(Spot { x: pupil.at.x, y: pupil.at.y + 1 }) is :jelly_floor | :jelly_wall
+}
+
+// How fast the pupil goes up in a tick, apart from any ring.
+spec fn own_rise(pupil: Pupil, world: World, controls: Controls) -> Int {
+  if not wants_to_jump(pupil, controls) { return pupil.rise }
+  if pupil.is_standing(world) {
+    return if is_on_jelly(pupil, world) { 15 } else { 9 }
+  }
+
+  if pupil.footing > 1 { pupil.spring } else { pupil.rise }
 }
 
 spec fn is_open_at(to_x: Int, y: Int, world: World) -> Bool {
@@ -111,6 +133,14 @@ pub fn Pupil.step(edit self, world: World, controls: Controls) {
     and not ((old self).is_standing(world) or wants_to_jump(old self, controls))
   claim if is_flying and is_in_midair(Spot { x: @at.x, y: old @at.y }, world) {
     exact_y(self) == exact_y(old self) - old @rise + 5 * (way?.dy else 0)
+  }
+
+  // However a flight gets to the top of something solid, jelly bounces it and anything else ends
+  // it.
+  spec was_airborne = is_airborne(old self, world, controls)
+  spec speed = own_rise(old self, world, controls)
+  claim if was_airborne and is_on_top(self, world) and (speed <= 0 or @rise <= 0) {
+    @rise == if is_on_jelly(self, world) { 15 } else { 0 }
   }
 
   if @entered_from is some(side) {
