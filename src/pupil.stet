@@ -159,12 +159,14 @@ pub fn Pupil.step(edit self, world: World, controls: Controls) {
   prove @is_standing(world)
     == ((old self).is_standing(world) and not wants_to_jump(old self, controls))
 
+  is_in_air = not @is_standing(world)
   (drift_x, drift_y) = @drift(world)
   @move_across(world, controls.heading, controls.heading * run_speed + drift_x * carry_speed)
   if @entered_from is not none {
     // The jelly grips whoever is in it, so they don't fall.
     (@rise, @footing, @wish) = (0, 0, 0)
-  } else if not @is_standing(world) {
+  } else if is_in_air or not @is_standing(world) {
+    // Someone who comes in level with a ledge still has to land on it.
     @fly(world, @rise - drift_y * carry_speed)
   }
 }
