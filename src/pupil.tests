@@ -136,7 +136,7 @@ test "a ring that's going up lifts a jump" {
   expect scene.play(wait, 30).any(spot => 11 - spot.y > 6)
 }
 
-test "a ring carries a jump whichever way it's going" {
+test "a ring carries a jump at its own speed, whichever way it's going" {
   way = each(Way.all)
   var rows = List.filled(9, Text("........."))
   rows[4] = "....B...."
@@ -146,7 +146,14 @@ test "a ring carries a jump whichever way it's going" {
   for _ in 0..12 { scene.world.tick() }
   scene.pupil.height = 10
   _ = scene.play(wait)
-  expect (scene.pupil.across, scene.pupil.height) == (10 + 5 * way.dx, 10 - 5 * way.dy)
+
+  // The ring's speed is measured, from how long it took over its last cell.
+  [here, behind] = [2, 1].filter_map(n => {
+    scene.world.touch(Spot { x: 4 + n * way.dx, y: 4 + n * way.dy })?.ticks_ago
+  }) else panic("the ring isn't there")
+
+  speed = 20 / (behind - here)
+  expect (scene.pupil.across, scene.pupil.height) == (10 + speed * way.dx, 10 - speed * way.dy)
 }
 
 test "a ring that's going left carries a jump as far as one that's going right" {
