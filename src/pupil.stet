@@ -70,6 +70,14 @@ spec fn carried(pupil: Pupil, world: World, controls: Controls) -> Way? {
   if is_airborne(pupil, world, controls) { world.touch(pupil.at)?.way } else { none }
 }
 
+// How far a ring goes in a tick, across and down. It takes 4 ticks over a cell of 20, or 6
+// diagonally, as in sound.stet.
+spec fn ring_velocity(going: Way?) -> (Int, Int) {
+  way = going else return (0, 0)
+  ticks = if way.dx == 0 or way.dy == 0 { 4 } else { 6 }
+  (20 * way.dx / ticks, 20 * way.dy / ticks)
+}
+
 spec fn is_on_top(pupil: Pupil, world: World) -> Bool {
   world.is_open(pupil.at) and pupil.height == 0 and not world.is_open(pupil.at.step(:down))
 }
@@ -122,17 +130,17 @@ pub fn Pupil.step(edit self, world: World, controls: Controls) {
     world.is_open(Spot { x: @at.x, y: old @at.y }) and world.is_open(@at)
   }
 
-  // A ring adds its own speed, a cell in 4 ticks, to the pupil's, whichever way it's going. Across,
-  // that's whenever it takes them somewhere open.
-  spec way = carried(old self, world, controls)
-  spec to_x = exact_x(old self) + 8 * controls.heading + 5 * (way?.dx else 0)
+  // A ring adds its own speed to the pupil's, whichever way it's going. Across, that's whenever it
+  // takes them somewhere open.
+  spec carry = ring_velocity(carried(old self, world, controls))
+  spec to_x = exact_x(old self) + 8 * controls.heading + carry.0
   claim if world.is_open(old @at) and is_open_at(to_x, old @at.y, world) { exact_x(self) == to_x }
 
   // Up and down, this leaves out the tick of a jump, and those with anything solid above or below.
   spec is_flying = world.is_open(old @at)
     and not ((old self).is_standing(world) or wants_to_jump(old self, controls))
   claim if is_flying and is_in_midair(Spot { x: @at.x, y: old @at.y }, world) {
-    exact_y(self) == exact_y(old self) - old @rise + 5 * (way?.dy else 0)
+    exact_y(self) == exact_y(old self) - old @rise + carry.1
   }
 
   // However a flight gets to the top of something solid, jelly bounces it and anything else ends
