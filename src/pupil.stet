@@ -1,6 +1,6 @@
 // The player's body, which fills one cell, and how it moves.
 import ./grid { Spot, Unit, Way }
-import ./ring { straight_ticks }
+import ./ring { ticks_per_cell }
 import ./world { World }
 
 // Distances are in twentieths of a cell, and speeds in those per tick. No speed is over a cell per
@@ -11,7 +11,6 @@ const squeeze_speed = 3
 const jump_speed = 9     // clears two cells
 const bounce_speed = 15  // clears six
 const fall_speed = 15
-const carry_speed = cell / straight_ticks  // just what keeps up with a ring
 
 // A jump still counts if it's this many ticks late off a ledge, or early for a landing.
 const grace_ticks = 3
@@ -169,21 +168,23 @@ pub fn Pupil.step(edit self, world: World, controls: Controls) {
 
   is_in_air = not @is_standing(world)
   (drift_x, drift_y) = @drift(world)
-  @move_across(world, controls.heading, controls.heading * run_speed + drift_x * carry_speed)
+  @move_across(world, controls.heading, controls.heading * run_speed + drift_x)
   if @entered_from is not none {
     // The jelly grips whoever is in it, so they don't fall.
     (@rise, @footing, @wish) = (0, 0, 0)
   } else if is_in_air or not @is_standing(world) {
     // Someone who comes in level with a ledge still has to land on it.
-    @fly(world, @rise - drift_y * carry_speed)
+    @fly(world, @rise - drift_y)
   }
 }
 
-// The way that a ring is carrying the pupil. It can't shift anyone who has their feet down.
-fn Pupil.drift(self, world: World) -> (Unit, Unit) {
+// How fast a ring is carrying the pupil, across and down. It can't shift anyone who has their feet
+// down.
+fn Pupil.drift(self, world: World) -> (Speed, Speed) {
   if @is_standing(world) { return (0, 0) }
   touch = world.touch(@at) else return (0, 0)
-  (touch.way.dx, touch.way.dy)
+  speed = cell / ticks_per_cell(touch.way)
+  (touch.way.dx * speed, touch.way.dy * speed)
 }
 
 fn Pupil.is_over_jelly(self, world: World) -> Bool {

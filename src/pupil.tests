@@ -1,3 +1,4 @@
+import ./ring { straight_ticks }
 import ./school { School }
 
 const wait = Controls {}

@@ -13,6 +13,10 @@ pub const door_delay = 40
 pub const straight_ticks = 4
 const diagonal_ticks = 6
 
+pub fn ticks_per_cell(way: Way) -> Int {
+  if way.dx == 0 or way.dy == 0 { straight_ticks } else { diagonal_ticks }
+}
+
 // What the sound has done in one cell. Times are ticks since the stroke. `way` is the step that
 // brought it here, and `left` is when it set off for the cells around, if it has.
 pub data Echo { arrived: Size, way: Way, left: Size? }
@@ -208,7 +212,7 @@ fn next_echo(
 // Returns the way by which sound gets to a cell at this age, if any does.
 fn arriving(echoes: Grid<Echo?>, age: Size, x: Size, y: Size) -> Way? {
   for way in Way.all {
-    ticks = if way.dx == 0 or way.dy == 0 { straight_ticks } else { diagonal_ticks }
+    ticks = ticks_per_cell(way)
     if echoes.at(x - way.dx, y - way.dy) is some(some(from)) and from.left == age - ticks {
       return way
     }
