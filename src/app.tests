@@ -31,6 +31,12 @@ test "the clock waits for the first move, and stops for a pause" {
   }
 }
 
+test "P before the first move doesn't start the clock" {
+  var app = app_after([:confirm, :pause])
+  app.wait(10)
+  expect app.attempt().world.now == 0 and app.play?.phase == :ready
+}
+
 test "one press runs until the next, and jumps only once" {
   var app = app_after([:confirm, :right, :jump])
   app.wait(5)
