@@ -61,6 +61,17 @@ pub fn App.obey(edit self, command: Command) {
       or (play.attempt.world.now == 0 and play.rival == @ghosts.by_level.get(@level.name))
   }
 
+  // The clock waits for a move. Only a move or P ends a pause, and only P begins one.
+  claim if @play is some(play) {
+    play.phase == match ((old @play)?.phase, command) {
+      (none, _) | (_, :restart) | (some(:escaped), :confirm) => :ready
+      (some(:escaped), _) => :escaped
+      (_, :left | :right | :up | :down | :jump | :door) | (some(:paused), :pause) => :running
+      (some(:running), :pause) => :paused
+      (some(was), _) => was
+    }
+  }
+
   phase = @play?.phase else return @obey_in_menu(command)
   match command {
     :back => @play = none
