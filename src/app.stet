@@ -122,8 +122,8 @@ fn Play.obey(edit self, command: Command) {
       @phase = :paused
       return
     }
-    :pause => {}
-    :confirm | :restart | :back => return
+    :pause if @phase == :paused => {}
+    :pause | :confirm | :restart | :back => return
   }
 
   @phase = :running
