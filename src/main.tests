@@ -83,7 +83,7 @@ test "a full disk is reported, on the screen and at the end" {
   type_an_escape()
   Stdin.after(22s, "q")
   expect main() == 1 and Stdout.out.contains("Can't save your ghost")
-  expect Log.lines.any(line => line.contains("can't save your ghost"))
+  expect Log.lines == ["jelly-bell: can't save your ghost: \"{ghost_path}\": the disk is full"]
 }
 
 test "a damaged file is reported and left alone, and the game can still be played" {
