@@ -4,6 +4,7 @@
 import cli
 import io
 import screen_io { ScreenIo }
+import system
 import terminal
 import extra/term_ui as ui
 import ./app { App }
@@ -71,7 +72,7 @@ fn report_ending(app: App, ending: ui.Ending) -> u8 {
   claim if app.storage is :not_saved(_) { result == 1 }
 
   if app.storage is :not_saved(reason) {
-    return io.report(1, "jelly-bell: can't save your ghost: {reason}")
+    return io.report(1, "jelly-bell: can't save your ghost: {system.unquoted_line(reason)}")
   }
 
   match ending {
