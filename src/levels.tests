@@ -73,6 +73,16 @@ test "each level can be escaped at a person's pace" {
   route = wait_for_way_out(edit attempt)
   attempt.follow(route)
   expect attempt.has_escaped()
+
+  // Turning and jumping are a key each.
+  var heading = 0, presses = List<Size>()
+  for tick, controls in route {
+    if controls.heading != heading { presses.push(tick) }
+    if controls.jumps { presses.push(tick) }
+    heading = controls.heading
+  }
+
+  for n in 1..presses.size { expect presses[n] - presses[n - 1] >= 4 }
 }
 
 // The random play may end in mid-air or inside a wall, with any doors worked at any time.

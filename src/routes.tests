@@ -6,14 +6,15 @@ import ./world { World, stroke_ticks }
 
 const move_ticks = 4
 
-const moves = [
-  Controls { heading: 1 },
-  Controls { heading: -1 },
-  Controls {},
-  Controls { heading: 1, jumps: true },
-  Controls { heading: -1, jumps: true },
-  Controls { jumps: true },
-]
+// What one key can do, or none. A jump keeps the heading that the pupil has.
+fn moves_after(last: Controls) -> [Controls; 4] {
+  [
+    Controls { heading: 1 },
+    Controls { heading: -1 },
+    Controls {},
+    Controls { heading: last.heading, jumps: true },
+  ]
+}
 
 // Leaves the doors alone until the rings make the same pattern at every stroke, and returns the
 // world at each tick of one such stroke.
@@ -36,10 +37,10 @@ data Node { pupil: Pupil, ticks: Size, parent: Size, move: Controls }
 // cells. It sets off in `worlds[0]`, and may go on for a few ticks past the gate.
 pub fn find_route(worlds: [World], start: Pupil, safe: Set<Spot>) -> List<Controls>? {
   var nodes: List<Node> = [Node { pupil: start, ticks: 0, parent: 0, move: Controls {} }]
-  var seen = Set<(Spot, Int, Int, Bool)>(), next: Size = 0
+  var seen = Set<(Spot, Int, Int, Int)>(), next: Size = 0
   while next < nodes.size {
     from = nodes[next]
-    for move in moves {
+    for move in moves_after(from.move) {
       var pupil = from.pupil, is_done = false
       for tick in 1..=move_ticks {
         world = worlds[(from.ticks + tick) % stroke_ticks]
@@ -51,7 +52,7 @@ pub fn find_route(worlds: [World], start: Pupil, safe: Set<Spot>) -> List<Contro
 
       node = Node { pupil, ticks: from.ticks + move_ticks, parent: next, move }
       if is_done { return route_to(node, nodes) }
-      key = (pupil.at, Int(pupil.rise), node.ticks % stroke_ticks, move.heading == 0)
+      key = (pupil.at, Int(pupil.rise), node.ticks % stroke_ticks, Int(move.heading))
       if not seen.has(key) {
         seen.add(key)
         nodes.push(node)
