@@ -101,8 +101,10 @@ spec fn is_open_at(to_x: Int, y: Int, world: World) -> Bool {
   }
 }
 
-spec fn is_in_midair(spot: Spot, world: World) -> Bool {
-  world.is_open(spot) and world.is_open(spot.step(:up)) and world.is_open(spot.step(:down))
+spec fn is_open_at_height(x: Int, to_y: Int, world: World) -> Bool {
+  every y: Int {
+    if 20 * y - 20 < to_y <= 20 * y { world.is_open(Spot { x, y }) }
+  }
 }
 
 // Moves on by one tick.
@@ -135,17 +137,16 @@ pub fn Pupil.step(edit self, world: World, controls: Controls) {
   spec to_x = exact_x(old self) + 8 * controls.heading + carry.0
   claim if world.is_open(old @at) and is_open_at(to_x, old @at.y, world) { exact_x(self) == to_x }
 
-  // Up and down, this leaves out the tick of a jump, and those with anything solid above or below.
-  spec is_flying = world.is_open(old @at)
-    and not ((old self).is_standing(world) or wants_to_jump(old self, controls))
-  claim if is_flying and is_in_midair(Spot { x: @at.x, y: old @at.y }, world) {
-    exact_y(self) == exact_y(old self) - old @rise + carry.1
+  // Up and down it's the same, from a jump's first tick, unless they push into a wall.
+  spec was_airborne = is_airborne(old self, world, controls)
+  spec speed = own_rise(old self, world, controls)
+  spec to_y = exact_y(old self) - speed + carry.1
+  claim if was_airborne and world.is_open(@at) and is_open_at_height(@at.x, to_y, world) {
+    exact_y(self) == to_y
   }
 
   // However a flight gets to the top of something solid, jelly bounces it and anything else ends
   // it.
-  spec was_airborne = is_airborne(old self, world, controls)
-  spec speed = own_rise(old self, world, controls)
   claim if was_airborne and is_on_top(self, world) and (speed <= 0 or @rise <= 0) {
     @rise == if is_on_jelly(self, world) { 15 } else { 0 }
   }
@@ -224,6 +225,10 @@ fn Pupil.move_across(edit self, world: World, heading: Unit, speed: Speed) {
 }
 
 fn Pupil.fly(edit self, world: World, climb: Speed) {
+  claim if is_open_at_height(old @at.x, exact_y(old self) - climb, world) {
+    exact_y(self) == exact_y(old self) - climb
+  }
+
   height = @height + climb
   next = @at.step(if height > 0 { :up } else { :down })
   @rise = max(@rise - 1, -fall_speed)
