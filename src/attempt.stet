@@ -51,6 +51,12 @@ pub fn Attempt.tick(edit self, controls: Controls) {
       == if @world.is_open(old @pupil.at) { some(old @pupil.at) } else { old @pupil.entered_from }
   }
 
+  // The pupil takes just one step, by these controls, once the rings have moved on.
+  claim Pupil.step.calls.size == 1
+  claim before Pupil.step(pupil, world, given) {
+    identical(pupil, old @pupil) and world.now == old @world.now + 1 and given == controls
+  }
+
   @world.tick()
   if @pupil.is_caught(@world) { @caught_at = @world.now }
   @pupil.step(@world, controls)
