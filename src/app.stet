@@ -52,13 +52,21 @@ pub fn App.add_ghosts(edit self, ghosts: Ghosts) {
 
 pub fn App.is_running(self) -> Bool { @play?.phase == :running }
 
+spec fn ends_run(command: Command, phase: Phase) -> Bool {
+  command is :back | :restart or (command == :confirm and phase == :escaped)
+}
+
 pub fn App.obey(edit self, command: Command) {
   claim identical(@ghosts, old @ghosts) and @storage == old @storage
 
-  // A command either leaves a run's trail and its rival alone, or starts afresh against the best.
-  claim if @play is some(play) {
-    (old @play is some(was) and play.attempt.trail == was.attempt.trail and play.rival == was.rival)
-      or (play.attempt.world.now == 0 and play.rival == @ghosts.by_level.get(@level.name))
+  // A run is given up only by Esc or R, or by Enter at its end. Any other key leaves its trail and
+  // its rival alone, and a new run is against the best.
+  claim if old @play is some(was) and not ends_run(command, was.phase) {
+    @play is some(play) and play.attempt.trail == was.attempt.trail and play.rival == was.rival
+  } else if @play is some(play) {
+    play.attempt.world.now == 0 and play.rival == @ghosts.by_level.get(@level.name)
+  } else {
+    true
   }
 
   // The clock waits for a move. Only a move or P ends a pause, and only P begins one.
