@@ -9,6 +9,7 @@ import terminal
 import extra/term_ui as ui
 import ./app { App }
 import ./ghost_file
+import ./ghosts { keeps_bests }
 import ./view
 
 // Escape a school whose bell turns its walls and floors to jelly.
@@ -25,6 +26,7 @@ fn load_ghosts(edit app: App) {
 
 // The game goes on after a failure. The next save is at the next best escape, or at the end.
 fn save_ghosts(edit app: App) {
+  claim keeps_bests(old app.ghosts, app.ghosts)
   claim before ghost_file.save(ghosts) { identical(ghosts, old app.ghosts) }
   claim if ghost_file.save returned _ {
     app.storage == :up_to_date
@@ -38,6 +40,9 @@ fn save_ghosts(edit app: App) {
 
 // Takes over the terminal, runs the view until it ends, and then puts the terminal back.
 fn run_on_screen(edit app: App) -> ui.Ending {
+  // A failure can't leave an escape unsaved.
+  claim if fails { identical(app, old app) }
+
   options = ui.Options { uses_mouse: false, uses_alt: false }
   (ending, received) = terminal.full_screen(time_to_stop, screen => with ScreenIo = screen.io() {
     // `ui.run` would copy every ring and the whole trail, twice a tick.

@@ -2,7 +2,7 @@
 import extra/term_ui as ui
 import extra/tui { Frame, Key, Style }
 import ./app { App, Command, Play, tick_time }
-import ./ghosts { Ghost }
+import ./ghosts { Ghost, keeps_bests }
 import ./levels { Level }
 import ./picture { Camera }
 import ./world { stroke_ticks }
@@ -30,6 +30,11 @@ table command_for(key: Key) -> Command? {
 
 // This runs again after every key or timer, so the state changes only inside a handler.
 pub fn show(edit app: App) {
+  // No key or tick loses a best escape, or forgets that one has to be saved.
+  claim keeps_bests(old app.ghosts, app.ghosts)
+  claim app.storage == :save_due
+    or (identical(app.ghosts, old app.ghosts) and app.storage == old app.storage)
+
   ui.intercept_keys(event => {
     :key(key, :plain) = event else return false
     if key is :char('q' | 'Q') { ui.quit() } else { app.obey(command_for(key) else return false) }
