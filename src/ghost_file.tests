@@ -22,6 +22,18 @@ test "ghosts read back as they were saved" (ghosts: Ghosts) {
   expect save(ghosts) == ghosts and load() == ghosts
 }
 
+// A file that the built game wrote, with its trail cut short.
+const sample =
+  `{"by_level":{"infants":{"trail":[{"x":8,"y":13},{"x":8,"y":13},{"x":9,"y":13},{"x":9,"y":12}]}}}`
+
+test "a file from an earlier game is read, from its place" {
+  run_as_written()
+  io.make_folders("/state/jelly-bell")
+  io.save("/state/jelly-bell/ghosts.json", sample)
+  trail = load().by_level.get("infants")?.trail else panic("it has no ghost")
+  expect trail.map(spot => (spot.x, spot.y)) == [(8, 13), (8, 13), (9, 13), (9, 12)]
+}
+
 test "games that save at the same time keep each level's quickest" {
   run_as_written()
   games = [
