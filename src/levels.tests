@@ -116,9 +116,8 @@ fn doors_of(school: School) -> List<Door> {
   doors
 }
 
-// The search works no door, so this holds even where the pupil can't get back to one.
-test "there's a way out from every cell that can be stood on, however the doors are left" {
-  set_time_limit(120s)
+// Has the test run for each level, with its doors left in each possible way.
+fn each_setting_of_doors() -> World {
   school = each(Level.all).school()
   doors = doors_of(school)
   worked = each(0..(1 << doors.size))
@@ -127,6 +126,13 @@ test "there's a way out from every cell that can be stood on, however the doors 
     if ((worked >> bit) & 1) == 1 { world.swing(door) }
   }
 
+  world
+}
+
+// The search works no door, so this holds even where the pupil can't get back to one.
+test "there's a way out from every cell that can be stood on, however the doors are left" {
+  set_time_limit(120s)
+  world = each_setting_of_doors()
   worlds = routes.settled_worlds(world)
   var safe = Set<Spot>(), traps = List<Spot>()
   for x in reverse 0..world.school.tiles.width() {
@@ -145,10 +151,10 @@ test "there's a way out from every cell that can be stood on, however the doors 
   expect traps == []
 }
 
-test "no level can be escaped without the jelly" {
-  school = each(Level.all).school()
-  before_any_ring = List.filled(stroke_ticks, World.new(school))
-  expect routes.find_route(before_any_ring, Pupil.new(school.start), Set()) is none
+test "no level can be escaped without the jelly, however the doors are left" {
+  world = each_setting_of_doors()
+  before_any_ring = List.filled(stroke_ticks, world)
+  expect routes.find_route(before_any_ring, Pupil.new(world.school.start), Set()) is none
 }
 
 test "a gate is at the edge, so a bounce can't carry anyone past it" {
