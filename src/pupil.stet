@@ -39,6 +39,8 @@ pub type Pupil {
 pub fn Pupil.new(at: Spot) -> Pupil { Pupil { at } }
 
 pub fn Pupil.is_standing(self, world: World) -> Bool {
+  claim if world.is_open(@at) { result == (is_on_top(self, world) and @rise <= 0) }
+
   @height == 0 and @rise <= 0 and not world.is_open(@at.step(:down))
 }
 
