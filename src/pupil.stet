@@ -227,10 +227,6 @@ fn Pupil.move_across(edit self, world: World, heading: Unit, speed: Speed) {
 }
 
 fn Pupil.fly(edit self, world: World, climb: Speed) {
-  claim if is_open_at_height(old @at.x, exact_y(old self) - climb, world) {
-    exact_y(self) == exact_y(old self) - climb
-  }
-
   height = @height + climb
   next = @at.step(if height > 0 { :up } else { :down })
   @rise = max(@rise - 1, -fall_speed)
