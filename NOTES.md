@@ -7,6 +7,11 @@
   floors that it touches, and stops there. Grilles are walls that let it through.
 - **What does it mean to carry a jump?** Here a player who is in the air inside a ring drifts the way
   that the ring is going, at the ring's speed, on top of their own.
+- **Should a saved ghost be checked against its school?** Here any trail in the file is believed, so
+  an edited one that nobody could run stays as the best until the file is deleted. So does one that
+  was run before a change to the physics. A checksum of the plan and the rules could retire it.
+- **What should become of a damaged ghost file?** Here it's kept, so nothing can be saved until the
+  player deletes it, and the message doesn't name the file. It could be set aside for a new one.
 
 ## Rules that must always hold
 1. A cell goes soft when the sound's quickest route reaches it, and stays soft for a fixed number of
@@ -19,7 +24,8 @@
 
 ## Other rules that a player would notice
 - A tick is 50 ms. Times are counted in ticks, so a slow terminal slows the game and costs no time.
-- The clock and the bell wait for the first move, and any move ends a pause.
+- The clock and the bell wait for the first move, and P does nothing until then. Any move ends a
+  pause.
 - Sound takes 4 ticks to the next cell, and 6 to a diagonal one.
 - A cell hears each stroke once, so a thin floor may soften from the room below before the ring in
   your own room gets there.
@@ -27,6 +33,7 @@
   jump while you're in one. Their tops bounce like floors.
 - A ring doesn't move someone who is standing, and doesn't carry anyone into a wall.
 - Where two rings overlap, the one from the later stroke carries you.
+- Getting to a ledge level with its top is a landing like any other.
 - A jump counts up to 3 ticks after leaving a ledge, or before landing.
 - A door can't be worked from a doorway, or from inside a wall.
 - An escape that ties with the best leaves the old ghost in place.

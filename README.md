@@ -45,16 +45,24 @@ that variable is set. Delete the file to start again.
 - A wall that hardens round you puts you back in the last open cell that you were in. The run goes
   on, and no door changes.
 - In the air, a ring adds its own speed to yours, whichever way it's going, and of two rings it's the
-  later stroke's. That's only tested where something solid is in the way, and up or down, on the
-  tick of a jump or with something solid just above or below. What counts as standing is only tested.
+  later stroke's. Diagonally that's rounded down, by a tenth. The proof leaves out a move that
+  something solid blocks, or that takes you into a wall.
+- A jump leaves jelly at the speed of a bounce, and hard ground at that of a plain jump. However you
+  come down on something, jelly bounces you and anything else ends your fall. How high those speeds
+  take you is only tested.
+
+**The clock**
+
+- It waits for your first move. Only P pauses it, and only P or a move starts it again.
+- A run is given up only by R or Esc, or by Enter once you're out. Which key is which is only tested.
 
 **Ghosts**
 
 - Each tick of a run adds your position to its trail, and no key changes the trail, short of ending
   the run. When you reach the gate, that very trail becomes the level's ghost if and only if it's
   the level's first or quickest. If it is, a save becomes due. No other level's ghost changes.
-- A new run's rival is its level's best. While the game runs, no best is dropped or replaced by a
-  slower one.
+- A new run's rival is its level's best. No key, tick or save drops a best or replaces it with a
+  slower one, and no key or tick cancels a save that's due.
 - A save writes, for each level, the quicker of the file's ghost and the game's, or the file's if
   they tie. It doesn't write over a file that it can't read, and nothing else writes to a file.
   Loading gives the ghosts that the file holds.
@@ -63,11 +71,12 @@ that variable is set. Delete the file to start again.
 ## What's only tested
 
 - Reading a plan, and that a level's plan doesn't change unless its name does.
-- Jumping, bouncing and squeezing: how high and how fast, and that a soft wall can be got through.
+- Gravity, how early or late a jump can be pressed, and that reaching the gate is an escape.
+- That a soft wall can be got through, how fast, and only by pushing.
 - That each school has a way out from every cell that you can stand on, at five key presses a
   second, with its doors left in every possible way. That search starts from the middle of a cell,
   once the rings have settled. Other starts, such as mid-air or inside a wall, are only sampled, by
-  random play. The same search finds no way out without the jelly, with the doors as they start.
+  random play. The same search finds no way out without the jelly, however the doors are left.
 - That a due save is made at once, and a failed one tried again at the end. That saving and loading
   use the same file, and cope with games that save at once and with a failing disk.
 - The screens and keys, including that the ghost is drawn where you were at the same tick.
