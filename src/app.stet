@@ -149,6 +149,9 @@ pub fn App.tick(edit self) {
         }
   }
 
+  // A tick neither starts the clock nor pauses it.
+  claim @play?.phase == (old @play)?.phase or ((old self).is_running() and @play?.phase == :escaped)
+
   // The run that has just reached the gate is offered as its level's ghost, and nothing else is.
   claim if (old self).is_running() and @play is some(play) and play.attempt.has_escaped() {
     @ghosts.by_level.get(@level.name)
