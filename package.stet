@@ -5,3 +5,7 @@ limits src/main.stet
   may run nothing
   may edit $HOME/.local/state/jelly-bell, $XDG_STATE_HOME/jelly-bell
   only src/ghost_file may use files
+
+// This script plants a named pipe for the game to find.
+limits test/run.stet
+  only test/run may use files

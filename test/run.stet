@@ -1,6 +1,9 @@
 // Plays the built program, PROGRAM, on a terminal of its own. It escapes from the first level, and
-// then starts a second game, which has to show that escape as a ghost.
+// then starts a second game, which has to show that escape as a ghost. A third game finds a named
+// pipe in place of its ghost file.
 import exec
+import file_details
+import io
 import net
 import settings
 import tasks
@@ -22,7 +25,7 @@ fn wait_for(terminal: net.Conn, edit screen: tui.Pane, text: Str, keys: Str = ""
 }
 
 // Opens the first level, types `keys` until the screen shows `text`, and quits.
-fn play_until(text: Str, keys: Str) {
+fn play_until(text: Str, keys: Str, exit_code: Int = 0) {
   program = settings.program("PROGRAM") else panic("PROGRAM isn't set")
   options = exec.Start {
     input: :terminal,
@@ -43,10 +46,17 @@ fn play_until(text: Str, keys: Str) {
 
   // Read to the end, since it can't end while the terminal's buffer is full.
   while tasks.limit_waits(10s, () => terminal.next()) is not none {}
-  if not exec.wait_for_end(child) is :exited(0) { panic("it didn't end cleanly") }
+  if exec.wait_for_end(child) != :exited(exit_code) { panic("it didn't exit with {exit_code}") }
 }
 
 fn main() {
   play_until("Out in", keys: "\x1b[C ")
   play_until("°°", keys: "\x1b[B")
+
+  ghost_path: Path = "state/jelly-bell/ghosts.json"
+  io.remove(ghost_path)
+  file_details.make_pipe(ghost_path, 0o600)
+  play_until("Can't save your ghost", keys: "\x1b[C ", exit_code: 1)
+  if io.stat(ghost_path)?.kind != :pipe { panic("the pipe is gone") }
+  if io.list_names("state/jelly-bell") != ["ghosts.json"] { panic("it left a file behind") }
 }
