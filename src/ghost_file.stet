@@ -20,7 +20,13 @@ spec fn holds(contents: [u8]?, ghosts: Ghosts) -> Bool {
 }
 
 pub fn load() -> Ghosts {
-  claim never uses files except [files.read]
+  claim never uses files except [io.stat, io.read]
+
+  // Only a file is read, or something whose read fails at once. Anything else may never end.
+  claim before io.read(path, _) {
+    last io.stat(path) returned found and found?.kind is none | some(:file | :folder)
+  }
+
   claim if succeeds {
     (any io.read(_, _) returned saved { holds(saved, result) })
       or (io.read failed io.Error { reason: :missing, .. } and result.by_level.is_empty())
