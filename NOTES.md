@@ -40,3 +40,4 @@
 - A ghost belongs to its level's name. A level whose plan changes gets a new name, and no ghost.
 - A ghost file that can't be read is reported and never overwritten, and the game can still be
   played. If a best escape still can't be saved at the end, the program says why and exits with 1.
+- A ghosts.json that's a folder, a named pipe or a device counts as one that can't be read.

@@ -13,6 +13,8 @@ fn folder() -> Path {
     else fail settings.invalid("HOME", "it isn't set")
 }
 
+fn ghost_path() -> Path { "{folder()}/ghosts.json" }
+
 // Whether a file with these contents holds just these ghosts. A missing one holds none.
 spec fn holds(contents: [u8]?, ghosts: Ghosts) -> Bool {
   saved = contents else return ghosts.by_level.is_empty()
@@ -32,10 +34,12 @@ pub fn load() -> Ghosts {
       or (io.read failed io.Error { reason: :missing, .. } and result.by_level.is_empty())
   }
 
-  saved = io.read("{folder()}/ghosts.json") catch io.Error { reason: :missing, .. } {
-    return Ghosts.new()
+  path = ghost_path()
+  if io.stat(path) is some(found) and found.kind is not :file | :folder {
+    fail io.error(path, :not_file)
   }
 
+  saved = io.read(path) catch io.Error { reason: :missing, .. } { return Ghosts.new() }
   json.decode_saved<Ghosts>(saved)
 }
 
@@ -51,7 +55,7 @@ pub fn save(ghosts: Ghosts) -> Ghosts {
 
   io.make_private_folders(folder())
   var merged = Ghosts.new()
-  io.update("{folder()}/ghosts.json", wait: longest_wait, f: contents => {
+  io.update(ghost_path(), wait: longest_wait, f: contents => {
     // What's written has each level's quicker ghost, of the file's and this game's.
     claim if succeeds {
       json.spells(result, merged)

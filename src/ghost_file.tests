@@ -1,5 +1,6 @@
+import file_details
 import sim
-import system { FakeDisk, FakeEnv }
+import system { FakeDisk, FakeEnv, FileKind, FsError }
 import tasks
 import ./ghosts { Ghost }
 import ./grid { Spot }
@@ -32,6 +33,18 @@ test "a file from an earlier game is read, from its place" {
   io.save("/state/jelly-bell/ghosts.json", sample)
   trail = load().by_level.get("infants")?.trail else panic("it has no ghost")
   expect trail.map(spot => (spot.x, spot.y)) == [(8, 13), (8, 13), (9, 13), (9, 12)]
+}
+
+test "what isn't a file is reported with its path, and left alone" {
+  run_as_written()
+  path: Path = "/state/jelly-bell/ghosts.json"
+  io.make_folders("/state/jelly-bell")
+  (kind, reason) = each((FileKind.folder, FsError.is_folder), (:pipe, :not_file))
+  if kind == :pipe { file_details.make_pipe(path, 0o600) } else { io.make_folders(path) }
+  refusal = io.error(path, reason)
+  expect load() fails io.Error(e) and e == refusal
+  expect save(ghosts_of([("gym", 5)])) fails io.Error(e) and e == refusal
+  expect io.stat(path)?.kind == kind and io.list_names("/state/jelly-bell") == ["ghosts.json"]
 }
 
 test "games that save at the same time keep each level's quickest" {
