@@ -57,7 +57,7 @@ fn run_on_screen(edit app: App) -> ui.Ending {
   ending
 }
 
-fn main() -> u8 {
+pub fn main() -> u8 {
   _ = cli.read<Options>("jelly-bell") catch e { return cli.report(e) }
   var app = App.new()
   load_ghosts(edit app)

@@ -1,0 +1,131 @@
+// Whole games that meet a damaged ghost file. Each runs the real main on a simulated machine, with
+// a terminal of its own.
+import json
+import extra/tui
+import server/scenarios { HostProcess, main_host, read_file, start_command, wait, write_file }
+import ./ghosts { Ghosts }
+import ./main
+
+with scenarios
+
+const folder = "/home/pupil/.local/state/jelly-bell"
+const ghost_path = "/home/pupil/.local/state/jelly-bell/ghosts.json"
+const cut_short = `{"by_level":{"gym"`
+
+const right = "\x1b[C"
+const down = "\x1b[B"
+const escape = "\x1b"
+
+fn with_ghost_file(contents: Str, scene: fn()) {
+  scenarios.run(
+    main.main,
+    autostart: false,
+    settings: ["HOME=/home/pupil"],
+    files: [(ghost_path, contents)],
+    scene,
+  )
+}
+
+fn start_game() -> HostProcess {
+  game = start_command("", has_terminal: true)
+  wait(1s)
+  game
+}
+
+fn screen(game: HostProcess) -> Text {
+  var pane = tui.Pane.new(80, 24, 0)
+  _ = pane.push(game.terminal_output().bytes)
+  pane.frame(0).text()
+}
+
+fn press(game: HostProcess, keys: Str, then_wait: Duration = 1s) {
+  game.type_text(keys)
+  wait(then_wait)
+}
+
+fn quit(game: HostProcess) -> Int? {
+  game.type_text("q")
+  game.wait_for_exit(1s)
+}
+
+fn escape_from_infants(game: HostProcess) {
+  press(game, "\r{right}", 25ms)
+  for _ in 0..50 { press(game, " ", 200ms) }
+  expect screen(game).contains("Out in")
+}
+
+// Waits for the second ring, and then runs right and jumps three times.
+fn escape_from_gym(game: HostProcess) {
+  press(game, "{down}\r{down}", 5825ms)
+  press(game, right, 400ms)
+  for time in [2600ms, 1400ms, 3s] { press(game, " ", time) }
+  expect screen(game).contains("Out in")
+}
+
+fn names_in_folder() -> List<Text> {
+  paths = main_host().edit_disk(disk => disk.files.keys())
+  paths.filter_map(path => path.strip_prefix("{folder}/").map(name => Text(name))).sorted()
+}
+
+fn saved_levels() -> List<Text> {
+  json.decode_saved<Ghosts>(read_file(ghost_path) else panic("it's gone")).by_level.keys().sorted()
+}
+
+test "the menu names a damaged file, and quitting leaves it alone" {
+  with_ghost_file("", () => {
+    game = start_game()
+    expect [ghost_path, "damaged", "set aside"].all(words => screen(game).contains(words))
+    expect quit(game) == 0 and names_in_folder() == ["ghosts.json"] and read_file(ghost_path) == ""
+  })
+}
+
+test "an escape sets a damaged file aside, and is the ghost in the next game" {
+  with_ghost_file(cut_short, () => {
+    game = start_game()
+    escape_from_infants(game)
+    expect screen(game).contains("ghosts.damaged-1.json")
+    expect read_file("{folder}/ghosts.damaged-1.json") == cut_short
+    press(game, escape)
+    menu = screen(game)
+    expect menu.contains("> The Infants") and not menu.contains("ghosts") and quit(game) == 0
+
+    next = start_game()
+    expect screen(next) == menu and menu.count("best       -") == 3
+    press(next, "\r{down}")
+    expect screen(next).contains("°°")
+  })
+}
+
+test "a damaged file gets the lowest number that's free" {
+  with_ghost_file(cut_short, () => {
+    write_file("{folder}/ghosts.damaged-1.json", "first")
+    write_file("{folder}/ghosts.damaged-3.json", "third")
+    game = start_game()
+    escape_from_infants(game)
+    expect screen(game).contains("ghosts.damaged-2.json")
+    for (number, contents) in [(1, "first"), (2, cut_short), (3, "third")] {
+      expect read_file("{folder}/ghosts.damaged-{number}.json") == contents
+    }
+  })
+}
+
+test "a file that's damaged while the game is open costs none of its bests" {
+  with_ghost_file(`{"by_level":{"gym":{"trail":[{"x":8,"y":8}]}}}`, () => {
+    game = start_game()
+    write_file(ghost_path, "")
+    escape_from_infants(game)
+    expect read_file("{folder}/ghosts.damaged-1.json") == ""
+    expect saved_levels() == ["gym", "infants"]
+  })
+}
+
+test "two games that start on one damaged file both keep their bests" {
+  with_ghost_file(cut_short, () => {
+    (first, second) = (start_game(), start_game())
+    escape_from_infants(first)
+    escape_from_gym(second)
+    expect names_in_folder() == ["ghosts.damaged-1.json", "ghosts.json"]
+    expect saved_levels() == ["gym", "infants"] and not screen(second).contains("damaged")
+    expect quit(first) == 0 and quit(second) == 0
+  })
+}
