@@ -35,6 +35,29 @@ test "a file from an earlier game is read, from its place" {
   expect trail.map(spot => (spot.x, spot.y)) == [(8, 13), (8, 13), (9, 13), (9, 12)]
 }
 
+// Replaces some of the sample's bytes with others, which may leave it good.
+test "whatever the file holds, a save keeps the escape and loses nothing" (
+  at: u8,
+  removed: u8,
+  added: [u8],
+) {
+  run_as_written()
+  start = at % (sample.size + 1)
+  had = concat([sample[..start], added, sample[min(start + removed, sample.size)..]])
+  io.make_folders("/state/jelly-bell")
+  io.save("/state/jelly-bell/ghosts.json", had)
+  ghosts = ghosts_of([("gym", 5)])
+  _ = save(ghosts)
+
+  var expected = json.decode_saved<Ghosts>(had) catch _ {
+    expect load() == ghosts and io.read("/state/jelly-bell/ghosts.damaged-1.json") == had
+    return
+  }
+
+  expected.merge(ghosts)
+  expect load() == expected and io.list_names("/state/jelly-bell") == ["ghosts.json"]
+}
+
 test "what isn't a file is reported with its path, and left alone" {
   run_as_written()
   path: Path = "/state/jelly-bell/ghosts.json"
