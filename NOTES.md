@@ -10,8 +10,6 @@
 - **Should a saved ghost be checked against its school?** Here any trail in the file is believed, so
   an edited one that nobody could run stays as the best until the file is deleted. So does one that
   was run before a change to the physics. A checksum of the plan and the rules could retire it.
-- **What should become of a damaged ghost file?** Here it's kept, so nothing can be saved until the
-  player deletes it, and the message doesn't name the file. It could be set aside for a new one.
 
 ## Rules that must always hold
 1. A cell goes soft when the sound's quickest route reaches it, and stays soft for a fixed number of
@@ -21,6 +19,9 @@
 4. If a wall hardens round me, I'm put back on the side that I came in from, and lose only time.
 5. Every school can be escaped, from wherever I've got to.
 6. My best escape is never lost or replaced by a slower one, and its ghost runs just as I ran.
+7. A file of good ghosts is never set aside.
+8. The bytes of a damaged file are never lost, even if the save fails halfway, and nothing that was
+   set aside is ever overwritten.
 
 ## Other rules that a player would notice
 - A tick is 50 ms. Times are counted in ticks, so a slow terminal slows the game and costs no time.
@@ -41,3 +42,10 @@
 - A ghost file that can't be read is reported and never overwritten, and the game can still be
   played. If a best escape still can't be saved at the end, the program says why and exits with 1.
 - A ghosts.json that's a folder, a named pipe or a device counts as one that can't be read.
+- A file is damaged if its bytes can be read but aren't ghosts, as when it has a field that this
+  version doesn't know. Nothing is salvaged from it, and only a save touches it.
+- If a damaged file's bytes can't be kept, or it's damaged in a new way during the save, it stays as
+  it is and the save fails.
+- Two games that meet one damaged file both keep their bests. They may each keep a copy of it, and
+  so may each try of a save that fails.
+- Only the screen after the escape gives the old file's new name. The retry at the end doesn't.

@@ -27,6 +27,10 @@ The bell strikes every 4 seconds, and whatever a ring reaches is jelly for 1.2 s
 Ghosts are saved in `~/.local/state/jelly-bell/ghosts.json`, or in `$XDG_STATE_HOME/jelly-bell` if
 that variable is set. Delete the file to start again.
 
+If the file is damaged, the menu says so. Your next best escape sets it aside in the same folder, as
+`ghosts.damaged-1.json` or under the lowest number that's free, and saves every best that the game
+holds in a new one.
+
 ## What's proved
 
 **Sound,** in any school, and whenever the doors are worked. src/sound.stet says what a route is.

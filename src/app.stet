@@ -19,10 +19,11 @@ pub data Play {
   rival: Ghost?,  // the best escape when this attempt began
   phase: Phase = :ready,
   controls: Controls = Controls {},
+  set_aside_as: Text? = none,  // the new name of a damaged ghost file that this escape's save found
 }
 
 // How things stand between the ghosts here and those in the file.
-pub type Storage = up_to_date | save_due | unreadable(Text) | not_saved(Text)
+pub type Storage = up_to_date | save_due | unreadable(Text) | damaged(path: Text) | not_saved(Text)
 
 pub type App {
   pub readonly level: Level = :infants,
@@ -48,6 +49,10 @@ pub fn App.add_ghosts(edit self, ghosts: Ghosts) {
   claim is_merge(@ghosts, old @ghosts, ghosts) and @storage == old @storage
 
   @ghosts.merge(ghosts)
+}
+
+pub fn App.note_set_aside(edit self, name: Str) {
+  if edit @play is some(play) { play.set_aside_as = name }
 }
 
 pub fn App.is_running(self) -> Bool { @play?.phase == :running }

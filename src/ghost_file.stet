@@ -21,6 +21,18 @@ spec fn holds(contents: [u8]?, ghosts: Ghosts) -> Bool {
   json.means_as_saved(json.unmarked(saved), ghosts)
 }
 
+// A file whose bytes can be read, but aren't ghosts.
+pub type Damaged { pub readonly path: Text, bytes: List<u8> }
+
+// What the file holds after a save, and the new name of a damaged one that was in its place.
+pub data Saved { ghosts: Ghosts, set_aside_as: Text? = none }
+
+fn decode(saved: [u8]) -> Ghosts {
+  json.decode_saved<Ghosts>(saved) catch _ {
+    fail Damaged { path: ghost_path().display(), bytes: copy saved }
+  }
+}
+
 pub fn load() -> Ghosts {
   claim never uses files except [io.stat, io.read]
 
@@ -40,32 +52,79 @@ pub fn load() -> Ghosts {
   }
 
   saved = io.read(path) catch io.Error { reason: :missing, .. } { return Ghosts.new() }
-  json.decode_saved<Ghosts>(saved)
+  decode(saved)
 }
 
-// Merges these ghosts with the file's, since another game may have saved a quicker one, and returns
-// what the file then holds. A file that can't be read is left as it is.
-pub fn save(ghosts: Ghosts) -> Ghosts {
-  claim never uses files except [io.make_private_folders, io.update]
+// Merges these ghosts with the file's, since another game may have saved a quicker one. A damaged
+// file is set aside first, and one that can't be read is left as it is.
+pub fn save(ghosts: Ghosts) -> Saved {
+  claim never uses files except [io.make_private_folders, merge_into_file, set_aside]
+  claim merge_into_file.calls.size <= 2
+  claim before merge_into_file(offered, _) { identical(offered, ghosts) }
+  claim if succeeds {
+    last merge_into_file returned merged and identical(merged, result.ghosts)
+  }
+
+  claim if succeeds {
+    any was: Ghosts { is_merge(result.ghosts, was, ghosts) }
+  }
+
+  io.make_private_folders(folder())
+  Saved { ghosts: merge_into_file(ghosts, kept: none) } catch Damaged(damaged) {
+    name = set_aside(damaged)
+    merged = merge_into_file(ghosts, kept: damaged) catch Damaged(_) {
+      fail io.error(ghost_path(), :changed)
+    }
+
+    Saved { ghosts: merged, set_aside_as: name }
+  }
+}
+
+// Returns what the file then holds. It fails for a damaged file, unless those very bytes are
+// `kept`.
+fn merge_into_file(ghosts: Ghosts, kept: Damaged?) -> Ghosts {
+  claim never uses files except [io.update]
   claim io.update.calls.size <= 1
   claim if succeeds { io.update returned _ }
   claim if succeeds {
     any was: Ghosts { is_merge(result, was, ghosts) }
   }
 
-  io.make_private_folders(folder())
   var merged = Ghosts.new()
   io.update(ghost_path(), wait: longest_wait, f: contents => {
     // What's written has each level's quicker ghost, of the file's and this game's.
     claim if succeeds {
-      json.spells(result, merged)
-        and any was: Ghosts { holds(contents, was) and is_merge(merged, was, ghosts) }
+      json.spells(result, merged) and any was: Ghosts {
+        (holds(contents, was) or (contents == kept?.bytes and was.by_level.is_empty()))
+          and is_merge(merged, was, ghosts)
+      }
     }
 
-    merged = if contents is some(saved) { json.decode_saved<Ghosts>(saved) } else { Ghosts.new() }
+    merged = if contents is some(saved) and saved != kept?.bytes {
+      decode(saved)
+    } else {
+      Ghosts.new()
+    }
+
     merged.merge(ghosts)
     json.encode(merged).into_bytes()
   })
 
   merged
+}
+
+// Keeps the bytes under the lowest number that's free, and returns that name. It copies them, since
+// a rename could take away a good file that another game has just saved.
+fn set_aside(damaged: Damaged) -> Text {
+  var number = 1
+  loop {
+    name = "ghosts.damaged-{number}.json"
+    path: Path = "{folder()}/{name}"
+    io.save_new(path, damaged.bytes, wait: longest_wait) catch io.Error { reason: :exists, .. } {
+      number += 1
+      continue
+    }
+
+    return name
+  }
 }

@@ -20,7 +20,7 @@ fn ghosts_of(times: [(Str, Size)]) -> Ghosts {
 test "ghosts read back as they were saved" (ghosts: Ghosts) {
   run_as_written()
   expect load() == Ghosts.new()
-  expect save(ghosts) == ghosts and load() == ghosts
+  expect save(ghosts) == Saved { ghosts } and load() == ghosts
 }
 
 // A file that the built game wrote, with its trail cut short.

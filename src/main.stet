@@ -4,6 +4,7 @@
 import cli
 import io
 import screen_io { ScreenIo }
+import settings
 import system
 import terminal
 import extra/term_ui as ui
@@ -21,7 +22,13 @@ const time_to_stop = 5s
 claim never uses files except [ghost_file.load, ghost_file.save]
 
 fn load_ghosts(edit app: App) {
-  app.add_ghosts(ghost_file.load()) catch e { app.storage = :unreadable("{e}") }
+  app.add_ghosts(ghost_file.load()) catch e {
+    app.storage = match e {
+      ghost_file.Damaged(file) => :damaged(file.path)
+      io.Error(reason) => :unreadable("{reason}")
+      settings.Invalid(reason) => :unreadable("{reason}")
+    }
+  }
 }
 
 // The game goes on after a failure. The next save is at the next best escape, or at the end.
@@ -34,8 +41,14 @@ fn save_ghosts(edit app: App) {
     app.storage is :not_saved(_)
   }
 
+  saved = ghost_file.save(app.ghosts) catch e {
+    app.storage = :not_saved("{e}")
+    return
+  }
+
   app.storage = :up_to_date
-  app.add_ghosts(ghost_file.save(app.ghosts)) catch e { app.storage = :not_saved("{e}") }
+  app.add_ghosts(saved.ghosts)
+  if saved.set_aside_as is some(name) { app.note_set_aside(name) }
 }
 
 // Takes over the terminal, runs the view until it ends, and then puts the terminal back.

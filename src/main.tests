@@ -86,15 +86,35 @@ test "a full disk is reported, on the screen and at the end" {
   expect Log.lines == ["jelly-bell: can't save your ghost: \"{ghost_path}\": the disk is full"]
 }
 
-test "a damaged file is reported and left alone, and the game can still be played" {
+test "a file that can't be opened is reported and left alone, and the game can still be played" {
+  run_as_written()
+  io.make_folders("/home/pupil/.local/state/jelly-bell")
+  Fs.files[ghost_path] = copy "shopping list".bytes
+  Fs.denied = [ghost_path]
+  type_an_escape()
+  Stdin.after(22s, "q")
+  expect main() == 1 and Fs.files[ghost_path] == "shopping list" and Fs.files.size == 1
+  expect Stdout.out.contains("Can't read the ghosts") and has_shown_an_escape()
+}
+
+test "a damaged file is set aside, or left alone if there's no room to keep it" {
   run_as_written()
   damaged = each("shopping list", `{"by_level":{"infants":{"trail":[]}}}`)
   io.make_folders("/home/pupil/.local/state/jelly-bell")
   Fs.files[ghost_path] = copy damaged.bytes
+  is_full = each(false, true)
+  if is_full { Fs.free_bytes = 0 }
   type_an_escape()
   Stdin.after(22s, "q")
-  expect main() == 1 and Fs.files[ghost_path] == damaged
-  expect Stdout.out.contains("Can't read the ghosts") and has_shown_an_escape()
+  if is_full {
+    expect main() == 1 and Fs.files[ghost_path] == damaged and Fs.files.size == 1
+    expect Stdout.out.contains("Can't save your ghost")
+  } else {
+    expect main() == 0 and saved_ticks() is not none
+    expect Fs.files[ghost_path.replace(".json", ".damaged-1.json")] == damaged
+  }
+
+  expect has_shown_an_escape()
 }
 
 test "a save that failed is tried again at the end, however the game ends" {

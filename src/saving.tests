@@ -96,6 +96,16 @@ test "an escape sets a damaged file aside, and is the ghost in the next game" {
   })
 }
 
+test "only the escape that set the file aside says so" {
+  with_ghost_file(cut_short, () => {
+    game = start_game()
+    escape_from_infants(game)
+    press(game, escape)
+    escape_from_infants(game)
+    expect screen(game).contains("a dead heat") and not screen(game).contains("damaged")
+  })
+}
+
 test "a damaged file gets the lowest number that's free" {
   with_ghost_file(cut_short, () => {
     write_file("{folder}/ghosts.damaged-1.json", "first")

@@ -77,6 +77,10 @@ fn show_play(app: App, play: Play) {
 
   ui.canvas((edit frame) => draw_play(edit frame, app, play))
   if play.phase == :escaped { show_storage_trouble(app) }
+  if play.set_aside_as is some(name) {
+    ui.text("The damaged ghost file is now {name}.", align: :center)
+  }
+
   ui.label(message(app, play), style: loud, align: :center)
   ui.label(
     "←→ run  ↓ stop  Space jump  D door  R restart  P pause  Esc menu  Q quit",
@@ -89,6 +93,8 @@ fn show_storage_trouble(app: App) {
   trouble = match app.storage {
     :up_to_date | :save_due => return
     :unreadable(reason) => "Can't read the ghosts: {reason}"
+    :damaged(path) =>
+      "Your ghost file is damaged, and will be set aside at your next best escape:\n{path}"
     :not_saved(reason) => "Can't save your ghost: {reason}"
   }
 
