@@ -21,8 +21,13 @@ spec fn holds(contents: [u8]?, ghosts: Ghosts) -> Bool {
   json.means_as_saved(json.unmarked(saved), ghosts)
 }
 
+spec fn is_ghosts(saved: [u8]) -> Bool {
+  is_utf8(json.unmarked(saved)) and any ghosts: Ghosts { holds(saved, ghosts) }
+}
+
 // A file whose bytes can be read, but aren't ghosts.
 pub type Damaged { pub readonly path: Text, bytes: List<u8> }
+  claim not is_ghosts(@bytes)
 
 // What the file holds after a save, and the new name of a damaged one that was in its place.
 pub data Saved { ghosts: Ghosts, set_aside_as: Text? = none }
@@ -67,6 +72,15 @@ pub fn save(ghosts: Ghosts) -> Saved {
 
   claim if succeeds {
     any was: Ghosts { is_merge(result.ghosts, was, ghosts) }
+  }
+
+  // Damaged bytes are written over only once they've been kept, and under the name that's returned.
+  claim before merge_into_file(_, kept) {
+    if kept is some(damaged) { set_aside(damaged) returned _ }
+  }
+
+  claim if succeeds {
+    if result.set_aside_as is some(name) { set_aside returned name } else { set_aside never called }
   }
 
   io.make_private_folders(folder())
@@ -116,6 +130,12 @@ fn merge_into_file(ghosts: Ghosts, kept: Damaged?) -> Ghosts {
 // Keeps the bytes under the lowest number that's free, and returns that name. It copies them, since
 // a rename could take away a good file that another game has just saved.
 fn set_aside(damaged: Damaged) -> Text {
+  // `save_new` never replaces anything.
+  claim never uses files except [io.save_new]
+  claim if succeeds {
+    any io.save_new(_, bytes, _) returned _ { bytes == damaged.bytes }
+  }
+
   var number = 1
   loop {
     name = "ghosts.damaged-{number}.json"

@@ -95,3 +95,77 @@ test "whatever fails, a save that succeeded is kept and no best gets slower" {
   best = load().by_level.get("gym")?.ticks() else panic("the ghost is gone")
   expect 4 <= best <= if outcomes[0] { 4 } else if outcomes[1] { 5 } else { 6 }
 }
+
+const cut_short = `{"by_level":{"gym"`
+
+fn file_named(name: Str) -> List<u8>? { Fs.files.get("/state/jelly-bell/{name}") }
+
+fn plant(name: Str, contents: Str) {
+  io.make_private_folders("/state/jelly-bell")
+  io.save("/state/jelly-bell/{name}", contents)
+}
+
+// Returns what's in the files that were set aside.
+fn copies() -> List<List<u8>> {
+  Fs.files.filter_map((path, bytes) => if path.contains("/ghosts.damaged-") {
+    copy bytes
+  } else {
+    none
+  })
+}
+
+test "a name that's taken by anything at all is passed over" {
+  run_as_written()
+  plant("ghosts.json", cut_short)
+  io.make_folders("/state/jelly-bell/ghosts.damaged-1.json")
+  file_details.make_pipe("/state/jelly-bell/ghosts.damaged-2.json", 0o600)
+  file_details.make_symlink("nowhere", "/state/jelly-bell/ghosts.damaged-3.json")
+  expect save(ghosts_of([("gym", 5)])).set_aside_as == "ghosts.damaged-4.json"
+  expect file_named("ghosts.damaged-4.json") == cut_short.bytes
+}
+
+test "games that meet a damaged file at the same time keep it, and all their bests" {
+  plant("ghosts.json", cut_short)
+  games = [ghosts_of([("gym", 5)]), ghosts_of([("infants", 9)]), ghosts_of([("gym", 4)])]
+  simulate(only: [], () => { _ = tasks.map(games, ghosts => save(ghosts)) })
+  expect load() == ghosts_of([("gym", 4), ("infants", 9)])
+  expect copies().size > 0 and copies().all(bytes => bytes == cut_short.bytes)
+}
+
+test "what's written to a damaged file during a save isn't lost, nor set aside if it's good" {
+  plant("ghosts.json", cut_short)
+  written = each(sample, "shopping list")
+  _ = simulate(
+    only: [],
+    () => tasks.all(
+      () => {
+        _ = save(ghosts_of([("gym", 5)])) catch io.Error { reason: :changed, .. } { return }
+      },
+      () => io.update(ghost_path(), _ => copy written.bytes),
+    ),
+  )
+
+  if written == sample {
+    expect load().by_level.has("infants") and not copies().has(written.bytes)
+  } else {
+    expect file_named("ghosts.json") == written.bytes or copies().has(written.bytes)
+  }
+}
+
+test "wherever the disk or the power fails, no damaged bytes are lost" {
+  run_as_written()
+  plant("ghosts.json", cut_short)
+  plant("ghosts.damaged-1.json", "older")
+  (fault, step) = (each("power", "call"), each(0..80))
+  if fault == "power" { Disk.power_loss_after = step } else { Fs.failing_calls = [step] }
+  ghosts = ghosts_of([("gym", 5)])
+  saved = some(save(ghosts)) catch _ { none }
+  if step == 79 { expect saved is not none }  // so the steps cover the whole save
+  (Disk.power_loss_after, Fs.failing_calls) = (-1, [])
+  Disk.restart(each(0..4))
+
+  expect file_named("ghosts.damaged-1.json") == "older".bytes
+  expect ["ghosts.json", "ghosts.damaged-2.json"].any(name => file_named(name) == cut_short.bytes)
+  if saved is none { _ = save(ghosts) }
+  expect load() == ghosts and copies().has(cut_short.bytes)
+}
