@@ -44,8 +44,8 @@
 - A ghosts.json that's a folder, a named pipe or a device counts as one that can't be read.
 - A file is damaged if its bytes can be read but aren't ghosts, as when it has a field that this
   version doesn't know. Nothing is salvaged from it, and only a save touches it.
-- If a damaged file's bytes can't be kept, or it's damaged in a new way during the save, it stays as
-  it is and the save fails.
+- A damaged file stays as it is, and the save fails, if its bytes can't be kept, if it's damaged in
+  a new way during the save, or if it's a link to a file that was set aside.
 - Two games that meet one damaged file both keep their bests. They may each keep a copy of it, and
   so may each try of a save that fails.
 - Only the screen after the escape gives the old file's new name. The retry at the end doesn't.

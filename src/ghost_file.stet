@@ -7,6 +7,8 @@ import ./ghosts { Ghosts, is_merge }
 // The screen stands still during a save, so it doesn't wait long for another game's.
 const longest_wait = 2s
 
+const aside_prefix = "ghosts.damaged-"
+
 fn folder() -> Path {
   settings.path("XDG_STATE_HOME/jelly-bell")
     else settings.path("HOME/.local/state/jelly-bell")
@@ -131,14 +133,20 @@ fn merge_into_file(ghosts: Ghosts, kept: Damaged?) -> Ghosts {
 // a rename could take away a good file that another game has just saved.
 fn set_aside(damaged: Damaged) -> Text {
   // `save_new` never replaces anything.
-  claim never uses files except [io.save_new]
+  claim never uses files except [io.real_path, io.save_new]
   claim if succeeds {
     any io.save_new(_, bytes, _) returned _ { bytes == damaged.bytes }
   }
 
+  // A save follows links, so it would write over a file that has already been set aside.
+  if io.real_path(ghost_path()).cut_last('/').1 is some(target)
+      and target.starts_with(aside_prefix) {
+    fail io.error(ghost_path(), :link)
+  }
+
   var number = 1
   loop {
-    name = "ghosts.damaged-{number}.json"
+    name = "{aside_prefix}{number}.json"
     path: Path = "{folder()}/{name}"
     io.save_new(path, damaged.bytes, wait: longest_wait) catch io.Error { reason: :exists, .. } {
       number += 1

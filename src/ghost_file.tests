@@ -169,3 +169,19 @@ test "wherever the disk or the power fails, no damaged bytes are lost" {
   if saved is none { _ = save(ghosts) }
   expect load() == ghosts and copies().has(cut_short.bytes)
 }
+
+test "a damaged file is mended through a link, unless that leads to one that was set aside" {
+  run_as_written()
+  is_mended = each(true, false)
+  target: Path = if is_mended { "mine.json" } else { "ghosts.damaged-1.json" }
+  plant(target.display(), cut_short)
+  file_details.make_symlink(target, ghost_path())
+  ghosts = ghosts_of([("gym", 5)])
+  if is_mended {
+    expect save(ghosts).ghosts == ghosts and load() == ghosts
+  } else {
+    expect save(ghosts) fails io.Error { reason: :link, .. }
+  }
+
+  expect copies() == [cut_short.bytes] and file_named("ghosts.damaged-1.json") == cut_short.bytes
+}
