@@ -46,23 +46,36 @@ pub fn show(edit app: App) {
 }
 
 fn show_menu(app: App) {
-  ui.spacer()
+  // On a short screen, the banner gives way to the levels and to any trouble with the ghost file.
+  ui.with_size((_, rows) => {
+    ui.spacer()
+    if rows >= banner_rows + Level.all.size { show_banner() }
+    show_levels(app)
+    ui.spacer()
+  })
+
+  show_storage_trouble(app)
+  ui.label("↑↓ choose  Enter play  Q quit", style: quiet, align: :center)
+}
+
+const banner_rows = 6
+
+fn show_banner() {
   ui.label("(  (  ( ▟▙ )  )  )", style: loud, align: :center)
   ui.label("T H E   J E L L Y   B E L L", style: title_style, align: :center)
   ui.label("")
   ui.label("The last bell turns whatever it touches to jelly.", align: :center)
   ui.label("Bounce off the floors, squeeze through the walls, get to the gate.", align: :center)
   ui.label("")
+}
+
+fn show_levels(app: App) {
   for level in Level.all {
     is_chosen = level == app.level
     best = best_time(app.ghosts.by_level.get(level.name))
     line = "{if is_chosen { ">" } else { " " }} {level.title.pad_end(20)} {best}"
     ui.label(line, style: if is_chosen { loud } else { Style {} }, align: :center)
   }
-
-  ui.spacer()
-  show_storage_trouble(app)
-  ui.label("↑↓ choose  Enter play  Q quit", style: quiet, align: :center)
 }
 
 fn show_play(app: App, play: Play) {

@@ -111,3 +111,12 @@ test "a narrow screen still shows the time" {
   var player = Player.new((50, 14))
   expect player.type_keys("\r").contains("time   0.00s   best       -")
 }
+
+test "a short menu still has the levels, and the whole path of a damaged file" {
+  path = "/home/{"pupil".repeat(each(1, 20))}/.local/state/jelly-bell/ghosts.json"
+  var player = Player.new((80, each(12, 24)))
+  player.app.storage = :damaged(path)
+  screen = player.type_keys("")
+  expect screen.lines().map(line => line.trim()).join("").contains(path)
+  expect Level.all.all(level => screen.contains(level.title))
+}
