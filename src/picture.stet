@@ -41,6 +41,15 @@ data Look { marks: Str, style: Style }
 pub data Camera { left: Int, top: Int }
 
 pub fn Camera.following(spot: Spot, world: World, frame: Frame) -> Camera {
+  // Any cell of the school that it follows is in the frame, if that has room for a cell.
+  claim if 0 <= spot.x < world.school.tiles.width() and frame.columns >= 2 {
+    0 <= 2 * (spot.x - result.left) <= frame.columns - 2
+  }
+
+  claim if 0 <= spot.y < world.school.tiles.height() and frame.rows >= 1 {
+    0 <= spot.y - result.top < frame.rows
+  }
+
   tiles = world.school.tiles
   Camera {
     left: first_shown(spot.x, tiles.width(), frame.columns / 2),

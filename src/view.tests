@@ -71,6 +71,35 @@ test "any keys can be pressed, on a screen of any size" (
   expect not player.session.has_quit()
 }
 
+// Only the pupil is drawn in reverse.
+fn Player.sees_pupil(edit self) -> Bool {
+  @render()
+    .runs()
+    .any(row => row.any(run => run.style.reverse and ["oo", "<o", "o>"].has(run.text)))
+}
+
+// The last size has room for one cell, between the clock and the two lines at the bottom.
+test "the pupil is on the screen at every tick of an escape, however small it is" {
+  var player = Player.new(each((80, 24), (80, 12), (31, 24), (21, 7), (2, 4)))
+  _ = player.type_keys("\r")
+  while player.app.play?.phase != :escaped {
+    expect player.sees_pupil()
+    _ = player.type_keys("{right} ", ticks: 1)
+  }
+
+  expect player.sees_pupil()
+}
+
+test "each level opens with the pupil on the screen, at any size" (columns: u8, rows: u8) {
+  var player = Player.new((2 + columns / 2, 4 + rows / 8))
+  for _ in Level.all {
+    _ = player.type_keys("\r")
+    expect player.sees_pupil()
+    _ = player.type_keys("\x1b")
+    _ = player.type_keys(down)
+  }
+}
+
 test "the ghost is drawn where the pupil was at the same tick" {
   var player = Player.new(), places = List<Size?>()
   var screen = player.type_keys("\r")
