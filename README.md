@@ -11,7 +11,7 @@ It looks best in a color terminal of at least 80 by 24.
 
 | Key | |
 |-|-|
-| ← → | Run. You keep going until you press another arrow. |
+| ← → | Run. You keep going until you press ↓ or turn round. |
 | ↓ | Stop. |
 | Space or ↑ | Jump. |
 | D | Open or shut a door within three cells. |

@@ -5,6 +5,7 @@ import ./ghosts { Ghost, Ghosts, best_of, is_merge, keeps_bests }
 import ./grid { Unit }
 import ./levels { Level }
 import ./pupil { Controls }
+import ./school { Door }
 
 pub const tick_time = 50ms
 
@@ -85,6 +86,27 @@ pub fn App.obey(edit self, command: Command) {
     }
   }
 
+  // In a run, each move does its own job and no other.
+  claim if old @play is some(was) and was.phase != :escaped and not ends_run(command, was.phase) {
+    @play is some(play)
+      and play.controls.heading == match command {
+        :left => -1
+        :right => 1
+        :down => 0
+        else => was.controls.heading
+      }
+      and play.controls.jumps == (was.controls.jumps or command is :up | :jump)
+      and every door: Door {
+        (play.attempt.world.open_doors.has(door) != was.attempt.world.open_doors.has(door))
+          == (command == :door and was.attempt.door_in_reach() == door)
+      }
+  }
+
+  // Esc goes to the menu, and R starts the same level again.
+  claim if old @play is not none and command is :back | :restart {
+    (@play is none) == (command == :back) and @level == old @level
+  }
+
   phase = @play?.phase else return @obey_in_menu(command)
   match command {
     :back => @play = none
@@ -152,6 +174,13 @@ pub fn App.tick(edit self) {
         } else {
           was.attempt.trail
         }
+  }
+
+  // The pupil gets the controls as the keys left them. A heading lasts, and a jump is used once.
+  claim before Attempt.tick(_, controls) { controls == (old @play)?.controls }
+  claim if old @play is some(was) {
+    @play?.controls
+      == Controls { ..was.controls, jumps: was.controls.jumps and was.phase != :running }
   }
 
   // A tick neither starts the clock nor pauses it.

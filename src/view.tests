@@ -1,6 +1,9 @@
 // A Session runs the view with no terminal.
+import ./attempt { Attempt }
 
 const right = "\x1b[C"
+const left = "\x1b[D"
+const up = "\x1b[A"
 const down = "\x1b[B"
 
 type Player { app: App, session: ui.Session }
@@ -28,6 +31,7 @@ test "the menu lists the levels, and marks the chosen one" {
   var player = Player.new()
   screen = player.type_keys(down)
   expect Level.all.all(level => screen.contains(level.title)) and screen.contains("> The Gym")
+  expect player.type_keys(up).contains("> The Infants")
 }
 
 test "a level opens with its whole hint, and the clock stopped" {
@@ -58,6 +62,54 @@ test "the screen offers the door that's in reach" {
   expect player.type_keys("d").contains("D shuts the door")
 }
 
+fn Player.attempt(self) -> Attempt { @app.play?.attempt else panic("it's in the menu") }
+
+test "the arrows run, until another turns or stops the pupil" {
+  (first, then, cells) = each(
+    (right, "", 4),
+    (left, "", -4),
+    (right, down, 2),
+    (left, down, -2),
+    (right, left, 0),
+    (left, right, 0),
+    (right, up, 4),
+    (right, " ", 4),
+  )
+  var player = Player.new()
+  _ = player.type_keys("{down}\r{first}", ticks: 5)
+  _ = player.type_keys(then, ticks: 5)
+  expect player.attempt().pupil.at.x == Level.gym.school().start.x + cells
+}
+
+test "Space and the up arrow each lift the pupil two cells, once" {
+  var player = Player.new()
+  _ = player.type_keys("\r{each(" ", up)}", ticks: 22)
+  start = Level.infants.school().start
+  var heights = player.attempt().trail.map(spot => start.y - spot.y)
+  heights.dedup()
+  expect heights == [0, 1, 2, 1, 0] and player.attempt().trail.all(spot => spot.x == start.x)
+}
+
+test "each of the other keys does its job in a run, in either case" {
+  (keys, words) = each(
+    ("dD", "D shuts the door"),
+    ("pP", "Paused"),
+    ("rR", "A shut door holds"),
+    ("\x1b", "> The Long Corridor"),
+  )
+  var player = Player.new()
+  expect not player.type_keys("{down}{down}\r{right}", ticks: 5).contains(words)
+  expect player.type_keys("{each(keys.char_list())}").contains(words)
+  expect not player.session.has_quit()
+}
+
+test "Q quits, from the menu or from a run" {
+  var player = Player.new()
+  _ = player.type_keys(each("", "\r", "\r{right}", "\r{right}p"), ticks: 1)
+  _ = player.type_keys(each("q", "Q"))
+  expect player.session.has_quit()
+}
+
 type Press = Int where 0 <= it < 11
 
 test "any keys can be pressed, on a screen of any size" (
@@ -65,7 +117,7 @@ test "any keys can be pressed, on a screen of any size" (
   rows: u8,
   presses: [Press; 16],
 ) {
-  keys = [right, "\x1b[D", "\x1b[A", down, " ", "d", "p", "r", "\r", "\x1b", "x"]
+  keys = [right, left, up, down, " ", "d", "p", "r", "\r", "\x1b", "x"]
   var player = Player.new((columns / 2, rows / 4))
   for press in presses { _ = player.type_keys(keys[press], ticks: 1) }
   expect not player.session.has_quit()
