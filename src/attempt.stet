@@ -63,9 +63,28 @@ pub fn Attempt.tick(edit self, controls: Controls) {
   @trail.push(@pupil.at)
 }
 
+// Whether this door is in column x of the pupil's row, within three cells, with only air between.
+spec fn is_across_air(attempt: Attempt, door: Door, x: Int) -> Bool {
+  (tiles, at) = (attempt.world.school.tiles, attempt.pupil.at)
+  1 <= (x - at.x).abs() <= 3
+    and tiles.at(x, at.y) == :door(door)
+    and every between in min(x, at.x) + 1..max(x, at.x) { tiles.at(between, at.y) == :air }
+}
+
 // Returns the nearest door that the pupil can work. There's none from inside a wall or a doorway,
 // so a door is never shut on them, nor on the cell that they'd be put back to.
 pub fn Attempt.door_in_reach(self) -> Door? {
+  // A door is worked only across open air, and from open air any such door puts one in reach.
+  claim if result is some(door) {
+    any x in @pupil.at.x - 3..=@pupil.at.x + 3 { is_across_air(self, door, x) }
+  }
+
+  claim if @world.school.tile(@pupil.at) == :air {
+    every door: Door, x: Int {
+      if is_across_air(self, door, x) { result is not none }
+    }
+  }
+
   if @pupil.entered_from is not none or @world.school.tile(@pupil.at) is some(:door(_)) {
     return none
   }

@@ -16,6 +16,15 @@ test "the nearest door within three cells can be worked, but not through a wall"
   expect attempt_at("BD@.d").door_in_reach() == 1
 }
 
+test "a door is worked only across open air, on either side" {
+  mark = each(".", ":", "#", "=", "G")
+  gap = each(mark, "{mark}.", ".{mark}")
+  var attempt = attempt_at(each("B@{gap}D", "D{gap}@B"))
+  expect (attempt.door_in_reach() == 1) == (mark == ".")
+  attempt.swing_door()
+  expect attempt.world.open_doors.has(1) == (mark == ".")
+}
+
 test "a door can't be shut from its doorway, or from the wall beside it" {
   var attempt = attempt_at("B@d:.")
   for x in [2, 3] {
