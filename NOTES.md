@@ -1,16 +1,5 @@
 # Notes
 
-## Open questions about the spec
-- **Who works the doors?** The spec only says that closed doors delay the sound. Here the player can
-  open and shut them, and opening one lets out at once the sound that it was holding.
-- **Does sound cross walls?** If it did, it would go round every door. Here it softens the walls and
-  floors that it touches, and stops there. Grilles are walls that let it through.
-- **What does it mean to carry a jump?** Here a player who is in the air inside a ring drifts the way
-  that the ring is going, at the ring's speed, on top of their own.
-- **Should a saved ghost be checked against its school?** Here any trail in the file is believed, so
-  an edited one that nobody could run stays as the best until the file is deleted. So does one that
-  was run before a change to the physics. A checksum of the plan and the rules could retire it.
-
 ## Rules that must always hold
 1. A cell goes soft when the sound's quickest route reaches it, and stays soft for a fixed number of
    ticks.
@@ -27,6 +16,11 @@
 - A tick is 50 ms. Times are counted in ticks, so a slow terminal slows the game and costs no time.
 - The clock and the bell wait for the first move, and P does nothing until then. Any move ends a
   pause.
+- The player works the doors, and only across open air. Opening one lets out at once the sound that
+  it was holding.
+- Sound softens the walls and floors that it touches, and stops there. Grilles let it through.
+- Whoever is in the air inside a ring drifts the way that it's going, at its speed, on top of their
+  own.
 - Sound takes 4 ticks to the next cell, and 6 to a diagonal one.
 - A cell hears each stroke once, so a thin floor may soften from the room below before the ring in
   your own room gets there.
@@ -37,11 +31,14 @@
 - Getting to a ledge level with its top is a landing like any other.
 - A jump counts up to 3 ticks after leaving a ledge, or before landing.
 - A door can't be worked from a doorway, or from inside a wall.
+- The player is always on the screen, if it has room for any of the school.
+- A menu that's too short for everything drops its banner first.
 - An escape that ties with the best leaves the old ghost in place.
 - A ghost belongs to its level's name. A level whose plan changes gets a new name, and no ghost.
-- A ghost file that can't be read is reported and never overwritten, and the game can still be
+- A saved trail is believed, and an old best is kept even if the physics have changed since.
+- A ghost file that can't be opened is reported and never overwritten, and the game can still be
   played. If a best escape still can't be saved at the end, the program says why and exits with 1.
-- A ghosts.json that's a folder, a named pipe or a device counts as one that can't be read.
+- A ghosts.json that's a folder, a named pipe or a device counts as one that can't be opened.
 - A file is damaged if its bytes can be read but aren't ghosts, as when it has a field that this
   version doesn't know. Nothing is salvaged from it, and only a save touches it.
 - A damaged file stays as it is, and the save fails, if its bytes can't be kept, if it's damaged in

@@ -14,7 +14,7 @@ It looks best in a color terminal of at least 80 by 24.
 | ← → | Run. You keep going until you press ↓ or turn round. |
 | ↓ | Stop. |
 | Space or ↑ | Jump. |
-| D | Open or shut a door within three cells. |
+| D | Open or shut a door within three cells, across open air. |
 | R, P, Esc, Q | Restart, pause, go to the menu, quit. |
 
 The bell strikes every 4 seconds, and whatever a ring reaches is jelly for 1.2 seconds.
@@ -25,7 +25,8 @@ The bell strikes every 4 seconds, and whatever a ring reaches is jelly for 1.2 s
 - **Shut doors** hold the sound for 2 seconds. Walls and floors stop it, and grilles (`≡≡`) don't.
 
 Ghosts are saved in `~/.local/state/jelly-bell/ghosts.json`, or in `$XDG_STATE_HOME/jelly-bell` if
-that variable is set. Delete the file to start again.
+that variable is set. Delete the file to start again. An edited file isn't checked against the
+schools, so any ghost in it is believed. A ghosts.json that links outside its folder is refused.
 
 If the file is damaged, the menu says so. Your next best escape sets it aside in the same folder, as
 `ghosts.damaged-1.json` or under the lowest number that's free, and saves every best that the game
@@ -38,8 +39,9 @@ holds in a new one.
 - The bell strikes every 80 ticks. A solid cell is jelly if and only if some stroke's quickest route
   got to it in the last 24 ticks. So no ring is lost, early or late.
 - A shut door holds the sound for 40 ticks, or until it's opened, and never stops it.
-- Working a door changes that door and no other, and leaves the rings and you as they were. Which
-  door is in reach is only tested.
+- Working a door changes that door and no other, and leaves the rings and you as they were.
+- A door is worked only along your row, within three cells, with nothing but air between. If you're
+  in open air and there's such a door, one is in reach. That it's the nearer of two is only tested.
 
 **Moving**
 
@@ -55,10 +57,13 @@ holds in a new one.
   come down on something, jelly bounces you and anything else ends your fall. How high those speeds
   take you is only tested.
 
-**The clock**
+**The clock and the keys**
 
-- It waits for your first move. Only P pauses it, and only P or a move starts it again.
-- A run is given up only by R or Esc, or by Enter once you're out. Which key is which is only tested.
+- Running, stopping, jumping and working a door each do their own job and no other, and the next
+  tick moves you by them. A run lasts until you turn or stop, and a jump is used once.
+- The clock waits for your first move. Only P pauses it, and only P or a move starts it again.
+- A run is given up only by R or Esc, or by Enter once you're out. R starts the same level again,
+  and Esc goes to the menu. Which key is which is only tested.
 
 **Ghosts**
 
@@ -68,8 +73,10 @@ holds in a new one.
 - A new run's rival is its level's best. No key, tick or save drops a best or replaces it with a
   slower one, and no key or tick cancels a save that's due.
 - A save writes, for each level, the quicker of the file's ghost and the game's, or the file's if
-  they tie. It doesn't write over a file that it can't read, and nothing else writes to a file.
-  Loading gives the ghosts that the file holds.
+  they tie. Nothing else writes to a file. Loading gives the ghosts that the file holds, and doesn't
+  read what it finds to be a pipe or a device.
+- Only bytes that aren't ghosts are set aside. A save writes over them only after it has saved those
+  very bytes as a new file, which replaces nothing. That file's name and folder are only tested.
 - The proofs about the game as a whole assume that the four plans can be read, which is tested.
 
 ## What's only tested
@@ -82,6 +89,8 @@ holds in a new one.
   once the rings have settled. Other starts, such as mid-air or inside a wall, are only sampled, by
   random play. The same search finds no way out without the jelly, however the doors are left.
 - That a due save is made at once, and a failed one tried again at the end. That saving and loading
-  use the same file, and cope with games that save at once and with a failing disk.
-- The screens and keys, including that the ghost is drawn where you were at the same tick.
-  test/run.stet plays the built game to the gate, and then meets its ghost.
+  use the same file, and cope with games that save at once and with a failing disk. That a damaged
+  file does get set aside, and that its bytes outlast a power cut at any step.
+- The screens and keys, including that the ghost is drawn where you were at the same tick, and that
+  you're always on the screen. Of that, only the camera's arithmetic is proved. test/run.stet plays
+  the built game to the gate, meets its ghost, and plays with a named pipe for a ghost file.
