@@ -6,11 +6,17 @@
 2. A closed door delays the sound, and never stops it for good.
 3. I'm never left inside anything hard, and never pass through it.
 4. If a wall hardens round me, I'm put back on the side that I came in from, and lose only time.
-5. Every school can be escaped, from wherever I've got to.
+5. Each of the four schools can be escaped, from wherever I've got to. One of my own is played only
+   if the search finds a way out, and finds no dead end.
 6. My best escape is never lost or replaced by a slower one, and its ghost runs just as I ran.
 7. A file of good ghosts is never set aside.
 8. The bytes of a damaged file are never lost, even if the save fails halfway, and nothing that was
    set aside is ever overwritten.
+9. A time to beat is a real escape. The same keys, pressed by me at the same ticks, reach the gate
+   in just that time.
+10. A ghost appears only in the school that it ran in.
+11. Watching never counts as my escape, and saves nothing.
+12. The same marks always get the same verdict and time. Plan files are only read.
 
 ## Other rules that a player would notice
 - A tick is 50 ms. Times are counted in ticks, so a slow terminal slows the game and costs no time.
@@ -34,7 +40,15 @@
 - The player is always on the screen, if it has room for any of the school.
 - A menu that's too short for everything drops its banner first.
 - An escape that ties with the best leaves the old ghost in place.
-- A ghost belongs to its level's name. A level whose plan changes gets a new name, and no ghost.
+- A ghost belongs to a plan's marks. It's saved under them, or under the school's old name if they're
+  the marks of one of the four. Bests for schools that aren't in the menu are kept.
+- The chosen school is always in sight in the menu, with its best and its time to beat. A long title
+  is cut short to make room for them.
+- If any plan file is refused, the game doesn't start, and exits with 2. Each such file gets one line
+  on standard error, with one fault.
+- A plan with no way out is refused for that, and not for a dead end.
+- A plan file that's a folder, a named pipe or a device is refused without being read.
+- While I watch, only P ends a pause. The pupil then waits at the gate until R, Esc or Q.
 - A saved trail is believed, and an old best is kept even if the physics have changed since.
 - A ghost file that can't be opened is reported and never overwritten, and the game can still be
   played. If a best escape still can't be saved at the end, the program says why and exits with 1.
