@@ -53,7 +53,7 @@ pub fn Attempt.tick(edit self, controls: Controls) {
 
   // The pupil takes just one step, by these controls, once the rings have moved on.
   claim Pupil.step.calls.size == 1
-  claim before Pupil.step(pupil, world, given) {
+  claim before Pupil.step<World>(pupil, world, given) {
     identical(pupil, old @pupil) and world.now == old @world.now + 1 and given == controls
   }
 

@@ -1,7 +1,7 @@
 // The player's body, which fills one cell, and how it moves.
 import ./grid { Spot, Unit, Way }
 import ./ring { ticks_per_cell }
-import ./world { World }
+import ./world { Surroundings }
 
 // Distances are in twentieths of a cell, and speeds in those per tick. No speed is over a cell per
 // tick, so nothing can be skipped over.
@@ -38,22 +38,22 @@ pub type Pupil {
 
 pub fn Pupil.new(at: Spot) -> Pupil { Pupil { at } }
 
-pub fn Pupil.is_standing(self, world: World) -> Bool {
+pub fn Pupil.is_standing(self, world: any Surroundings) -> Bool {
   claim if world.is_open(@at) { result == (is_on_top(self, world) and @rise <= 0) }
 
   @height == 0 and @rise <= 0 and not world.is_open(@at.step(:down))
 }
 
 // The pupil is in the open, or else in a wall, with an open cell on the same row to go back to.
-pub spec fn has_room(pupil: Pupil, world: World) -> Bool {
+pub spec fn has_room(pupil: Pupil, world: any Surroundings) -> Bool {
   side = pupil.entered_from else return world.is_open(pupil.at)
   world.is_open(side)
     and side.y == pupil.at.y
     and not world.is_open(pupil.at)
-    and world.school.tile(pupil.at) != :floor
+    and not world.is_floor(pupil.at)
 }
 
-pub fn Pupil.is_caught(self, world: World) -> Bool { world.stuff(@at) == :hard }
+pub fn Pupil.is_caught(self, world: any Surroundings) -> Bool { world.stuff(@at) == :hard }
 
 // How far the pupil is to the right and downward, in twentieths of a cell.
 spec fn exact_x(pupil: Pupil) -> Int { 20 * pupil.at.x + pupil.across }
@@ -62,12 +62,12 @@ spec fn exact_y(pupil: Pupil) -> Int { 20 * pupil.at.y - pupil.height }
 spec fn wants_to_jump(pupil: Pupil, controls: Controls) -> Bool { controls.jumps or pupil.wish > 1 }
 
 // Whether the pupil begins a tick off the ground, or by leaving it, and not in a wall.
-spec fn is_airborne(pupil: Pupil, world: World, controls: Controls) -> Bool {
+spec fn is_airborne(pupil: Pupil, world: any Surroundings, controls: Controls) -> Bool {
   world.is_open(pupil.at) and (not pupil.is_standing(world) or wants_to_jump(pupil, controls))
 }
 
 // The way of the ring that the pupil is in, unless they stay on their feet.
-spec fn carried(pupil: Pupil, world: World, controls: Controls) -> Way? {
+spec fn carried(pupil: Pupil, world: any Surroundings, controls: Controls) -> Way? {
   if is_airborne(pupil, world, controls) { world.touch(pupil.at)?.way } else { none }
 }
 
@@ -79,16 +79,16 @@ spec fn ring_velocity(going: Way?) -> (Int, Int) {
   (20 * way.dx / ticks, 20 * way.dy / ticks)
 }
 
-spec fn is_on_top(pupil: Pupil, world: World) -> Bool {
+spec fn is_on_top(pupil: Pupil, world: any Surroundings) -> Bool {
   world.is_open(pupil.at) and pupil.height == 0 and not world.is_open(pupil.at.step(:down))
 }
 
-spec fn is_on_jelly(pupil: Pupil, world: World) -> Bool {
+spec fn is_on_jelly(pupil: Pupil, world: any Surroundings) -> Bool {
   world.stuff(Spot { x: pupil.at.x, y: pupil.at.y + 1 }) is :jelly_floor | :jelly_wall
 }
 
 // How fast the pupil goes up in a tick, apart from any ring.
-spec fn own_rise(pupil: Pupil, world: World, controls: Controls) -> Int {
+spec fn own_rise(pupil: Pupil, world: any Surroundings, controls: Controls) -> Int {
   if not wants_to_jump(pupil, controls) { return pupil.rise }
   if pupil.is_standing(world) {
     return if is_on_jelly(pupil, world) { 15 } else { 9 }
@@ -97,20 +97,20 @@ spec fn own_rise(pupil: Pupil, world: World, controls: Controls) -> Int {
   if pupil.footing > 1 { pupil.spring } else { pupil.rise }
 }
 
-spec fn is_open_at(to_x: Int, y: Int, world: World) -> Bool {
+spec fn is_open_at(to_x: Int, y: Int, world: any Surroundings) -> Bool {
   every x: Int {
     if 20 * x <= to_x < 20 * x + 20 { world.is_open(Spot { x, y }) }
   }
 }
 
-spec fn is_open_at_height(x: Int, to_y: Int, world: World) -> Bool {
+spec fn is_open_at_height(x: Int, to_y: Int, world: any Surroundings) -> Bool {
   every y: Int {
     if 20 * y - 20 < to_y <= 20 * y { world.is_open(Spot { x, y }) }
   }
 }
 
 // Moves on by one tick.
-pub fn Pupil.step(edit self, world: World, controls: Controls) {
+pub fn Pupil.step(edit self, world: any Surroundings, controls: Controls) {
   proved require has_room(self, world)
 
   claim has_room(self, world) and world.stuff(@at) != :hard
@@ -183,18 +183,18 @@ pub fn Pupil.step(edit self, world: World, controls: Controls) {
 
 // How fast a ring is carrying the pupil, across and down. It can't shift anyone who has their feet
 // down.
-fn Pupil.drift(self, world: World) -> (Speed, Speed) {
+fn Pupil.drift(self, world: any Surroundings) -> (Speed, Speed) {
   if @is_standing(world) { return (0, 0) }
   touch = world.touch(@at) else return (0, 0)
   speed = cell / ticks_per_cell(touch.way)
   (touch.way.dx * speed, touch.way.dy * speed)
 }
 
-fn Pupil.is_over_jelly(self, world: World) -> Bool {
+fn Pupil.is_over_jelly(self, world: any Surroundings) -> Bool {
   world.stuff(@at.step(:down)) is :jelly_floor | :jelly_wall
 }
 
-fn Pupil.take_off(edit self, world: World, jumps: Bool) {
+fn Pupil.take_off(edit self, world: any Surroundings, jumps: Bool) {
   if @is_standing(world) {
     @footing = grace_ticks + 1
     @spring = if @is_over_jelly(world) { bounce_speed } else { jump_speed }
@@ -207,7 +207,7 @@ fn Pupil.take_off(edit self, world: World, jumps: Bool) {
 }
 
 // It takes a push to get into a wall, so a ring can't carry anyone into one.
-fn Pupil.move_across(edit self, world: World, heading: Unit, speed: Speed) {
+fn Pupil.move_across(edit self, world: any Surroundings, heading: Unit, speed: Speed) {
   claim if is_open_at(exact_x(old self) + speed, old @at.y, world) {
     exact_x(self) == exact_x(old self) + speed
   }
@@ -226,7 +226,7 @@ fn Pupil.move_across(edit self, world: World, heading: Unit, speed: Speed) {
   }
 }
 
-fn Pupil.fly(edit self, world: World, climb: Speed) {
+fn Pupil.fly(edit self, world: any Surroundings, climb: Speed) {
   height = @height + climb
   next = @at.step(if height > 0 { :up } else { :down })
   @rise = max(@rise - 1, -fall_speed)

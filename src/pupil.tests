@@ -1,5 +1,6 @@
 import ./ring { straight_ticks }
 import ./school { School }
+import ./world { World }
 
 const wait = Controls {}
 const run = Controls { heading: 1 }

@@ -169,3 +169,21 @@ pub fn World.stuff(self, spot: Spot) -> Stuff {
   if @touch(spot) is none { return :hard }
   if @school.tile(spot) == :floor { :jelly_floor } else { :jelly_wall }
 }
+
+// All that moving depends on, at one tick. It lets a search move the pupil without a whole World.
+pub trait Surroundings {
+  is_open(self, spot: Spot) -> Bool uses nothing
+  is_floor(self, spot: Spot) -> Bool uses nothing
+  touch(self, spot: Spot) -> Touch? uses nothing
+
+  stuff(self, spot: Spot) -> Stuff uses nothing
+    claim (result == :open) == @is_open(spot)
+    claim if result == :jelly_wall { not @is_floor(spot) }
+}
+
+pub World is Surroundings {
+  fn is_open(self, spot: Spot) -> Bool { @is_open(spot) }
+  fn is_floor(self, spot: Spot) -> Bool { @school.tile(spot) == :floor }
+  fn touch(self, spot: Spot) -> Touch? { @touch(spot) }
+  fn stuff(self, spot: Spot) -> Stuff { @stuff(spot) }
+}

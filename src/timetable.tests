@@ -1,0 +1,39 @@
+import ./levels { Level }
+
+// Compares every cell and those just outside, at every tick until the rings have settled and
+// beyond.
+fn expect_same_as_world(school: Frozen<School>) {
+  timetable = Timetable.new(school)
+  var world = World.new(school)
+  while world.now < timetable.settled + 2 * stroke_ticks {
+    instant = Instant { timetable, now: world.now }
+    for y in -1..=school.tiles.height() {
+      for x in -1..=school.tiles.width() {
+        spot = Spot { x, y }
+        expect instant.stuff(spot) == world.stuff(spot) and instant.touch(spot) == world.touch(spot)
+      }
+    }
+
+    world.tick()
+  }
+}
+
+type Mark = Int where 0 <= it < 8
+
+test "in any school, the timetable is what the world does" (cells: [[Mark; 7]; 3]) {
+  var marks = cells.map(row => row.map(mark => "..G#:=Dd".char_list()[mark]))
+  (marks[0][0], marks[2][2]) = ('B', '@')
+  plan = marks.map(row => row.map(mark => "{mark}").join("")).join("\n")
+  expect_same_as_world(Frozen.of(School.parse(plan)))
+}
+
+test "the timetable is what the world does, with many rings at once" {
+  expect_same_as_world(Level.corridor.school())
+}
+
+test "the rings have settled only once the sound has got everywhere" {
+  timetable = Timetable.new(Frozen.of(School.parse("BDDD@#")))
+  wall = Spot { x: 5, y: 0 }
+  expect Instant { timetable, now: 60 }.stuff(wall) == :hard
+  expect Instant { timetable, now: 140 }.stuff(wall) == :jelly_wall and timetable.settled >= 140
+}
