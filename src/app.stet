@@ -4,24 +4,11 @@ import ./attempt { Attempt }
 import ./ghosts { Ghost, Ghosts, best_of, is_merge, keeps_bests }
 import ./grid { Unit }
 import ./levels { Level }
+import ./play { Command, Phase, Play }
 import ./pupil { Controls }
 import ./school { Door }
 
 pub const tick_time = 50ms
-
-pub type Command = left | right | up | down | jump | door | pause | restart | confirm | back
-
-// The clock only goes while it's `running`.
-pub type Phase = ready | running | paused | escaped
-
-// A terminal doesn't say when a key is let go, so `controls.heading` lasts until another is chosen.
-pub data Play {
-  attempt: Attempt,
-  rival: Ghost?,  // the best escape when this attempt began
-  phase: Phase = :ready,
-  controls: Controls = Controls {},
-  set_aside_as: Text? = none,  // the new name of a damaged ghost file that this escape's save found
-}
 
 // How things stand between the ghosts here and those in the file.
 pub type Storage = up_to_date | save_due | unreadable(Text) | damaged(path: Text) | not_saved(Text)
@@ -144,26 +131,6 @@ fn App.start(edit self) {
   @play = Play { attempt: Attempt.new(@level.school()), rival: @ghosts.by_level.get(@level.name) }
 }
 
-// Any move starts the clock, or starts it again.
-fn Play.obey(edit self, command: Command) {
-  if @phase == :escaped { return }
-  match command {
-    :left => @controls.heading = -1
-    :right => @controls.heading = 1
-    :down => @controls.heading = 0
-    :up | :jump => @controls.jumps = true
-    :door => @attempt.swing_door()
-    :pause if @phase == :running => {
-      @phase = :paused
-      return
-    }
-    :pause if @phase == :paused => {}
-    :pause | :confirm | :restart | :back => return
-  }
-
-  @phase = :running
-}
-
 pub fn App.tick(edit self) {
   claim @level == old @level and @play?.rival == (old @play)?.rival
   claim if old @play is some(was) {
@@ -204,10 +171,8 @@ pub fn App.tick(edit self) {
   edit play = @play else return
   if play.phase != :running { return }
 
-  play.attempt.tick(play.controls)
-  play.controls.jumps = false
-  if play.attempt.has_escaped() {
-    play.phase = :escaped
+  play.tick()
+  if play.phase == :escaped {
     if @ghosts.offer(@level.name, Ghost { trail: play.attempt.trail }) { @storage = :save_due }
   }
 }

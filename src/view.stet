@@ -1,10 +1,11 @@
 // What the screen shows, and what each key does.
 import extra/term_ui as ui
 import extra/tui { Frame, Key, Style }
-import ./app { App, Command, Play, tick_time }
+import ./app { App, tick_time }
 import ./ghosts { Ghost, keeps_bests }
 import ./levels { Level }
 import ./picture { Camera }
+import ./play { Command, Play }
 import ./world { stroke_ticks }
 
 const title_style = Style { color: :magenta, bold: true }
