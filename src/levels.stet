@@ -1,4 +1,5 @@
 // The schools that there are to escape from. `School.parse` explains the marks in their plans.
+import ./plan { Plan }
 import ./school { School }
 
 // A ghost is saved under its level's name, so a level whose plan changes needs a new one.
@@ -23,7 +24,7 @@ pub fn Level.school(self) -> Frozen<School> {
     :big_school => big_school_plan
   }
 
-  Frozen.of(School.parse(plan) catch _ { panic("a level's plan is faulty") })
+  (Plan.new(plan.lines()) catch _ { panic("a level's plan is faulty") }).school
 }
 
 // Writing on the back wall, which starts at this cell.

@@ -1,4 +1,5 @@
 // A school seen from the side, and the plan that it's drawn in.
+import ./fault { Fault }
 import ./grid { Grid, Spot }
 
 // The cells of a tall door share one number.
@@ -19,18 +20,18 @@ pub type School {
   pub readonly doors_left_open: Set<Door>,
 } where tiles.at(bell.x, bell.y) == :air and tiles.at(start.x, start.y) == :air
 
-pub type PlanError = ragged | unknown_mark(Char) | needs_one(Char)
-
 // Returns none outside the school.
 pub fn School.tile(self, spot: Spot) -> Tile? { @tiles.at(spot.x, spot.y) }
 
-// Reads a plan, which has one character for each cell:
+// Reads a plan, which has one character for each cell, and an LF between its lines:
 //
 //     .  air         #  wall         :  grille       =  floor
 //     D  shut door   d  open door    B  the bell     @  the start     G  the gate
 pub fn School.parse(plan: Str) -> School {
-  marks = plan.lines().map(line => line.char_list())
-  if marks.any(row => row.size != marks[0].size) { fail PlanError.ragged }
+  marks = plan.split('\n').map(line => line.char_list())
+  if marks.find_where(row => row.size != marks[0].size) is some(y) {
+    fail Fault { problem: :ragged, at: Spot { x: min(marks[y].size, marks[0].size), y } }
+  }
 
   var tiles = Grid<Tile> { rows: [] }, doors_left_open = Set<Door>(), door_count: Size = 0
   for y, row in marks {
@@ -48,7 +49,7 @@ pub fn School.parse(plan: Str) -> School {
           if mark == 'd' { doors_left_open.add(door_count) }
           :door(door_count)
         }
-        else => fail PlanError.unknown_mark(mark)
+        else => fail Fault { problem: :unknown_mark(mark), at: Spot { x, y } }
       })
     }
 
@@ -68,6 +69,6 @@ fn find_only(marks: [List<Char>], wanted: Char) -> Spot {
     }
   }
 
-  [spot] = found else fail PlanError.needs_one(wanted)
-  spot
+  if found.get(1) is some(at) { fail Fault { problem: :repeated(wanted), at } }
+  found.first() else fail Fault { problem: :missing(wanted) }
 }

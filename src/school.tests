@@ -12,8 +12,8 @@ test "door cells above one another are one door" {
 }
 
 test "a faulty plan is refused" {
-  expect School.parse("B@\n=") fails :ragged
-  expect School.parse("B@?") fails :unknown_mark('?')
-  expect School.parse("") fails :needs_one('B')
-  expect School.parse("B@@") fails :needs_one('@')
+  expect School.parse("B@\n=") fails Fault { problem: :ragged, .. }
+  expect School.parse("B@?") fails Fault { problem: :unknown_mark('?'), .. }
+  expect School.parse("") fails Fault { problem: :missing('B'), .. }
+  expect School.parse("B@@") fails Fault { problem: :repeated('@'), .. }
 }

@@ -105,5 +105,5 @@ test "strokes reach the far ends of the real schools, whether or not doors are w
   set_time_limit(120s)
   plan = plans[each(0..plans.size)].1.utf8() else panic("a plan isn't text")
   swings = List.filled_by(each(0, 16), n => Swing { door: n % 4 + 1, tick: 50 * n + 30 })
-  expect_plain_sound(plan, swings, 820)
+  expect_plain_sound(plan.trim_end(), swings, 820)
 }
