@@ -38,6 +38,13 @@ pub type Pupil {
 
 pub fn Pupil.new(at: Spot) -> Pupil { Pupil { at } }
 
+// Pupils in one cell share this number if they're in the same quarter of it, are rising about as
+// fast, and can both still jump or both can't. With whole cells, a search misses many ways out.
+pub fn Pupil.rough_pose(self) -> u8 {
+  quarter = 2 * (2 * @height / cell) + 2 * @across / cell
+  u8(8 * ((@rise + fall_speed + 1) / 2) + 2 * quarter + Int(@footing > 1))
+}
+
 pub fn Pupil.is_standing(self, world: any Surroundings) -> Bool {
   claim if world.is_open(@at) { result == (is_on_top(self, world) and @rise <= 0) }
 

@@ -9,7 +9,7 @@ import ./world { Stuff, Surroundings, Touch, World, stroke_ticks }
 // When the first stroke gets to a cell, and by which step.
 data Arrival { tick: Size, way: Way }
 
-data Cell { is_open: Bool, is_floor: Bool, arrival: Arrival? }
+data Cell { is_open: Bool, is_floor: Bool, is_gate: Bool, arrival: Arrival? }
 
 pub type Timetable {
   cells: Grid<Cell>,
@@ -28,6 +28,7 @@ pub fn Timetable.new(school: Frozen<School>) -> Timetable {
     List.filled_by(school.tiles.width(), x => Cell {
       is_open: world.is_open(Spot { x, y }),
       is_floor: school.tiles.rows[y][x] == :floor,
+      is_gate: school.tiles.rows[y][x] == :gate,
       arrival: ring.echoes.rows[y][x].map(echo => Arrival { tick: echo.arrived, way: echo.way }),
     })
   })
@@ -36,6 +37,13 @@ pub fn Timetable.new(school: Frozen<School>) -> Timetable {
 }
 
 fn Timetable.cell(self, spot: Spot) -> read Cell? { @cells.at(spot.x, spot.y) }
+
+pub fn Timetable.is_gate(self, spot: Spot) -> Bool { @cell(spot)?.is_gate == true }
+
+// Whether the first stroke has yet to get to a cell, and will.
+pub fn Timetable.is_awaiting_sound(self, spot: Spot, now: Size) -> Bool {
+  @cell(spot)?.arrival is some(first) and now < first.tick
+}
 
 // The school at one tick.
 pub data Instant { timetable: read Timetable, now: Size }
