@@ -9,6 +9,9 @@ pub type Problem =
   | missing(Char)
   | repeated(Char)
   | split_door
+  | no_way_out
+  | dead_end
+  | too_intricate
 
 pub data Fault { problem: Problem, at: Spot? = none }
 
@@ -21,6 +24,9 @@ pub fn Fault.describe(self) -> Text {
     :missing(mark) => "there's no {name_of(mark)} ({mark})"
     :repeated(mark) => "there's a second {name_of(mark)} ({mark})"
     :split_door => "this door is drawn both shut (D) and open (d)"
+    :no_way_out => "the search found no way out"
+    :dead_end => "a dead end: you can get here, and the search found no way out again"
+    :too_intricate => "it's too intricate to search"
   }
 
   if @at is some(at) { "line {at.y + 1}, column {at.x + 1}: {words}" } else { words }

@@ -1,0 +1,49 @@
+import ./plan { Plan }
+import ./samples { pit, shed, shed_with_wall }
+
+fn school_of(text: Str) -> Frozen<School> { Plan.new(text.lines()).school }
+
+fn fault_in(text: Str) -> Fault? {
+  _ = check(school_of(text)) catch Fault(fault) { return fault }
+  none
+}
+
+fn dead_end(line: Int, column: Int) -> Fault {
+  Fault { problem: :dead_end, at: Spot { x: column - 1, y: line - 1 } }
+}
+
+test "the shed's time to beat is no slower than running straight there" {
+  expect check(school_of(shed)).ticks <= 33
+  expect check(school_of(shed_with_wall(":#"))).ticks <= 37
+}
+
+test "a wall that's two thick leaves no way out" {
+  expect fault_in(shed_with_wall("##")) == Fault { problem: :no_way_out }
+}
+
+test "a deep shaft is a dead end, unless the jelly bounces you out or you can't fall in" {
+  expect fault_in(pit(10)) == dead_end(13, 7)
+  expect fault_in(pit(4)) is none
+  expect fault_in(pit(10).replace("G\n======.", "G\n=======")) is none
+}
+
+test "places that lead only to one another are a dead end" {
+  expect fault_in(pit(10).replace("==.=", "...=")) is some(Fault { problem: :dead_end, at })
+    and at?.y == 12
+}
+
+// The gate is a step away, and the wall before the shaft is first soft at tick 232.
+test "a dead end is found even if it opens long after the first escape" {
+  expect fault_in("BDDDDDG@#.\n{"=========.\n".repeat(3)}") == dead_end(4, 10)
+}
+
+test "a start in mid-air can have a way out that's gone once you've landed" {
+  expect fault_in("@G=B\n.===\n.===\n.===\n====") == dead_end(4, 1)
+}
+
+test "a place behind the gate doesn't matter" { expect fault_in("B@G.\n===.\n===.\n===.") is none }
+
+test "a plan that needs more work than is allowed is too intricate" {
+  expect check(school_of(shed), work: 5000) fails Fault { problem: :too_intricate, at: none }
+  expect check(school_of(shed), work: 50_000) == check(school_of(shed))
+}

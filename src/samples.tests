@@ -1,0 +1,11 @@
+// The plans that many tests share.
+
+pub const shed = "#B...#....\n#..@.#...G\n==========\n"
+
+// The shed with these marks in place of its inner wall, and the cell after that.
+pub fn shed_with_wall(marks: Str) -> Text { shed.replace(".#.", ".{marks}") }
+
+// A field with a shaft in column 7.
+pub fn pit(depth: Int) -> Text {
+  "..........\n..........\n.B.@.....G\n{"======.===\n".repeat(depth)}==========\n"
+}
