@@ -3,7 +3,7 @@
 import ./attempt { Attempt }
 import ./ghosts { Ghost, Ghosts, best_of, is_merge, keeps_bests }
 import ./grid { Unit }
-import ./levels { Level }
+import ./levels { BuiltIn, Level }
 import ./play { Command, Phase, Play }
 import ./pupil { Controls }
 import ./school { Door }
@@ -14,24 +14,35 @@ pub const tick_time = 50ms
 pub type Storage = up_to_date | save_due | unreadable(Text) | damaged(path: Text) | not_saved(Text)
 
 pub type App {
-  pub readonly level: Level = :infants,
+  pub readonly levels: List<Level>,
+  pub readonly chosen: Size = 0,
   pub readonly play: Play? = none,  // none in the menu
   pub readonly ghosts: Ghosts = Ghosts.new(),
   pub storage: Storage = :up_to_date,
 }
+  claim @chosen < @levels.size
+  claim every method { identical(@levels, old @levels) }
+
   // Nothing that the player does loses a best escape.
   claim every method { keeps_bests(old @ghosts, @ghosts) }
 
   // A run is in the chosen level's school, so its ghost is kept under the right name.
-  claim if @play is some(play) { identical(play.attempt.world.school, @level.school()) }
+  claim if @play is some(play) {
+    identical(play.attempt.world.school, @levels[@chosen].plan.school)
+  }
 
   // No escape is missed. Once the pupil is at the gate, the level's best is at least as quick.
   claim if @play is some(play) { (play.phase == :escaped) == play.attempt.has_escaped() }
   claim if @play is some(play) and play.phase == :escaped {
-    @ghosts.by_level.get(@level.name) is some(best) and best.trail.size <= play.attempt.trail.size
+    @ghosts.by_level.get(@levels[@chosen].name) is some(best)
+      and best.trail.size <= play.attempt.trail.size
   }
 
-pub fn App.new() -> App { App {} }
+pub fn App.new() -> App {
+  App { levels: BuiltIn.all.map(built_in => built_in.level()) }
+}
+
+pub fn App.level(self) -> read Level { @levels[@chosen] }
 
 pub fn App.add_ghosts(edit self, ghosts: Ghosts) {
   claim is_merge(@ghosts, old @ghosts, ghosts) and @storage == old @storage
@@ -57,7 +68,7 @@ pub fn App.obey(edit self, command: Command) {
   claim if old @play is some(was) and not ends_run(command, was.phase) {
     @play is some(play) and play.attempt.trail == was.attempt.trail and play.rival == was.rival
   } else if @play is some(play) {
-    play.attempt.world.now == 0 and play.rival == @ghosts.by_level.get(@level.name)
+    play.attempt.world.now == 0 and play.rival == @ghosts.by_level.get(@level().name)
   } else {
     true
   }
@@ -91,7 +102,7 @@ pub fn App.obey(edit self, command: Command) {
 
   // Esc goes to the menu, and R starts the same level again.
   claim if old @play is not none and command is :back | :restart {
-    (@play is none) == (command == :back) and @level == old @level
+    (@play is none) == (command == :back) and @chosen == old @chosen
   }
 
   phase = @play?.phase else return @obey_in_menu(command)
@@ -100,7 +111,7 @@ pub fn App.obey(edit self, command: Command) {
     :restart => @start()
     :confirm if phase == :escaped => {
       @play = none
-      is_last = Int(@level) == Level.all.size - 1
+      is_last = @chosen == @levels.size - 1
       if not is_last {
         @choose(1)
         @start()
@@ -124,15 +135,18 @@ fn App.obey_in_menu(edit self, command: Command) {
 fn App.choose(edit self, step: Unit) {
   proved require @play is none
 
-  @level = Level.all[(Int(@level) + step).floor_mod(Level.all.size)]
+  @chosen = (@chosen + step).floor_mod(@levels.size)
 }
 
 fn App.start(edit self) {
-  @play = Play { attempt: Attempt.new(@level.school()), rival: @ghosts.by_level.get(@level.name) }
+  @play = Play {
+    attempt: Attempt.new(@level().plan.school),
+    rival: @ghosts.by_level.get(@level().name),
+  }
 }
 
 pub fn App.tick(edit self) {
-  claim @level == old @level and @play?.rival == (old @play)?.rival
+  claim @chosen == old @chosen and @play?.rival == (old @play)?.rival
   claim if old @play is some(was) {
     @play is some(play)
       and play.attempt.trail
@@ -155,14 +169,14 @@ pub fn App.tick(edit self) {
 
   // The run that has just reached the gate is offered as its level's ghost, and nothing else is.
   claim if (old self).is_running() and @play is some(play) and play.attempt.has_escaped() {
-    @ghosts.by_level.get(@level.name)
-      == best_of((old @ghosts).by_level.get(@level.name), Ghost { trail: play.attempt.trail })
+    @ghosts.by_level.get(@level().name)
+      == best_of((old @ghosts).by_level.get(@level().name), Ghost { trail: play.attempt.trail })
   } else {
     identical(@ghosts, old @ghosts)
   }
 
   claim every other: Text {
-    other == @level.name or @ghosts.by_level.get(other) == (old @ghosts).by_level.get(other)
+    other == @level().name or @ghosts.by_level.get(other) == (old @ghosts).by_level.get(other)
   }
 
   // A new best is due to be saved.
@@ -173,6 +187,7 @@ pub fn App.tick(edit self) {
 
   play.tick()
   if play.phase == :escaped {
-    if @ghosts.offer(@level.name, Ghost { trail: play.attempt.trail }) { @storage = :save_due }
+    ghost = Ghost { trail: play.attempt.trail }
+    if @ghosts.offer(@levels[@chosen].name, ghost) { @storage = :save_due }
   }
 }

@@ -11,8 +11,9 @@ fn App.wait(edit self, ticks: Int) {
 }
 
 test "the menu goes round, and Enter starts the chosen level" {
-  expect app_after([:up]).level == :big_school and app_after([:up, :down]).level == :infants
-  expect app_after([:down, :confirm]).attempt().pupil.at == Level.gym.school().start
+  expect app_after([:up]).level().name == "big_school"
+    and app_after([:up, :down]).level().name == "infants"
+  expect app_after([:down, :confirm]).attempt().pupil.at == BuiltIn.gym.plan().school.start
   expect app_after([:confirm, :back]).play is none
 }
 
@@ -42,7 +43,7 @@ test "one press runs until the next, and jumps only once" {
   app.wait(5)
   app.obey(:down)
   app.wait(200)
-  expect app.attempt().pupil.at.x == Level.infants.school().start.x + 2
+  expect app.attempt().pupil.at.x == BuiltIn.infants.plan().school.start.x + 2
   expect app.attempt().pupil.is_standing(app.attempt().world)
 }
 
@@ -64,7 +65,7 @@ test "an escape stops the clock, and Enter goes on to the next level" {
   app.wait(10)
   expect app.attempt().world.now == time
   app.obey(:confirm)
-  expect app.level == :gym and app.play?.phase == :ready
+  expect app.level().name == "gym" and app.play?.phase == :ready
 }
 
 test "the best escape runs beside the next attempt, and a slower one doesn't replace it" {

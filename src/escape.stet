@@ -6,11 +6,11 @@ import ./school { School }
 // An escape has one key for every so many ticks. To carry on as before, it repeats an arrow.
 pub const move_ticks = 4
 
-pub table Move | command: Command {
-  right        | :right
-  left         | :left
-  stop         | :down
-  jump         | :jump
+pub table Move | command: Command | mark: Char {
+  right        | :right           | '>'
+  left         | :left            | '<'
+  stop         | :down            | 'v'
+  jump         | :jump            | '^'
 }
 
 // The first move starts the clock, and the pupil is at the gate after `ticks`.

@@ -1,10 +1,11 @@
 import crc
 import random
 import ./attempt { Attempt }
+import ./fairness
 import ./grid { Spot }
 import ./pupil { Controls, Pupil }
 import ./routes
-import ./school { Door }
+import ./school { Door, School }
 import ./world { World, stroke_ticks }
 
 // Each name that a player's ghost may be saved under, and the CRC-32 of the plan that it ran in.
@@ -43,15 +44,33 @@ fn plan_of(school: School) -> Text {
 }
 
 test "a level whose plan changes gets a new name" {
-  level = each(Level.all)
+  level = each(BuiltIn.all)
   checksums = names_in_use.filter(((name, _)) => name == level.name).map(entry => entry.1)
-  expect checksums == [crc.crc32(0, plan_of(level.school()))]
+  expect checksums == [crc.crc32(0, plan_of(level.plan().school))]
 }
 
 test "no level loses its ghosts by being renamed unawares" {
   for (name, _) in names_in_use {
-    expect (Level.from_name(name) is none) == retired_names.has(name)
+    expect (BuiltIn.from_name(name) is none) == retired_names.has(name)
   }
+}
+
+test "each of the four is fair, and its time to beat is what the search finds" {
+  set_time_limit(120s)
+  level = each(BuiltIn.all).level()
+  found = fairness.check(level.plan.school)
+  expect written(found) == written(level.to_beat)
+}
+
+fn written(escape: Escape) -> (Int, Text) {
+  (escape.ticks, escape.moves.map(move => "{move.mark}").join(""))
+}
+
+test "each of the four times to beat is real, and within a second of one that's known" {
+  (built_in, known) =
+    each((BuiltIn.infants, 141), (:gym, 242), (:corridor, 420), (:big_school, 289))
+  level = built_in.level()
+  expect level.to_beat.is_real(level.plan.school) and level.to_beat.ticks <= known + 20
 }
 
 // Waits for the rings to settle, and returns the controls that take this very attempt to the gate.
@@ -69,7 +88,7 @@ fn Attempt.follow(edit self, route: [Controls]) {
 }
 
 test "each level can be escaped at a person's pace" {
-  var attempt = Attempt.new(each(Level.all).school())
+  var attempt = Attempt.new(each(BuiltIn.all).plan().school)
   route = wait_for_way_out(edit attempt)
   attempt.follow(route)
   expect attempt.has_escaped()
@@ -88,7 +107,7 @@ test "each level can be escaped at a person's pace" {
 // The random play may end in mid-air or inside a wall, with any doors worked at any time.
 test "there's still a way out after going part of the way, and then playing at random" {
   set_time_limit(120s)
-  var on_route = Attempt.new(each(Level.all).school()), rng = random.new(1)
+  var on_route = Attempt.new(each(BuiltIn.all).plan().school), rng = random.new(1)
   route = wait_for_way_out(edit on_route)
   for leg in route.chunks(route.size.ceil_div(8)) {
     var attempt = copy on_route
@@ -118,7 +137,7 @@ fn doors_of(school: School) -> List<Door> {
 
 // Has the test run for each level, with its doors left in each possible way.
 fn each_setting_of_doors() -> World {
-  school = each(Level.all).school()
+  school = each(BuiltIn.all).plan().school
   doors = doors_of(school)
   worked = each(0..(1 << doors.size))
   var world = World.new(school)
@@ -158,5 +177,7 @@ test "no level can be escaped without the jelly, however the doors are left" {
 }
 
 test "a gate is at the edge, so a bounce can't carry anyone past it" {
-  for row in each(Level.all).school().tiles.rows { expect not row[..row.size - 1].has(:gate) }
+  for row in each(BuiltIn.all).plan().school.tiles.rows {
+    expect not row[..row.size - 1].has(:gate)
+  }
 }

@@ -1,4 +1,4 @@
-import ./levels { Level }
+import ./levels { BuiltIn }
 import ./school { School }
 
 fn picture_after(plan: Str, ticks: Int, size: (Int, Int), signs: [Sign] = []) -> List<Text> {
@@ -29,8 +29,8 @@ test "a sign is written on the back wall" {
 }
 
 test "no sign covers anything" {
-  level = each(Level.all)
-  school = level.school()
+  level = each(BuiltIn.all)
+  school = level.plan().school
   for sign in level.signs() {
     for offset in 0..sign.text.size.ceil_div(2) {
       expect school.tile(Spot { x: sign.x + offset, y: sign.y }) == :air

@@ -1,4 +1,4 @@
-import ./levels { Level }
+import ./levels { BuiltIn }
 
 // Compares every cell and those just outside, at every tick until the rings have settled and
 // beyond.
@@ -28,7 +28,7 @@ test "in any school, the timetable is what the world does" (cells: [[Mark; 7]; 3
 }
 
 test "the timetable is what the world does, with many rings at once" {
-  expect_same_as_world(Level.corridor.school())
+  expect_same_as_world(BuiltIn.corridor.plan().school)
 }
 
 test "the rings have settled only once the sound has got everywhere" {

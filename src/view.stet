@@ -3,7 +3,6 @@ import extra/term_ui as ui
 import extra/tui { Frame, Key, Style }
 import ./app { App, tick_time }
 import ./ghosts { Ghost, keeps_bests }
-import ./levels { Level }
 import ./picture { Camera }
 import ./play { Command, Play }
 import ./world { stroke_ticks }
@@ -50,7 +49,7 @@ fn show_menu(app: App) {
   // On a short screen, the banner gives way to the levels and to any trouble with the ghost file.
   ui.with_size((_, rows) => {
     ui.spacer()
-    if rows >= banner_rows + Level.all.size { show_banner() }
+    if rows >= banner_rows + app.levels.size { show_banner() }
     show_levels(app)
     ui.spacer()
   })
@@ -71,8 +70,8 @@ fn show_banner() {
 }
 
 fn show_levels(app: App) {
-  for level in Level.all {
-    is_chosen = level == app.level
+  for position, level in app.levels {
+    is_chosen = position == app.chosen
     best = best_time(app.ghosts.by_level.get(level.name))
     line = "{if is_chosen { ">" } else { " " }} {level.title.pad_end(20)} {best}"
     ui.label(line, style: if is_chosen { loud } else { Style {} }, align: :center)
@@ -83,10 +82,10 @@ fn show_play(app: App, play: Play) {
   world = play.attempt.world
   ui.row(gap: 3, padding: (1, 0), () => {
     // On a narrow screen, the title gives way to the times.
-    ui.label(app.level.title, style: title_style, width: :fill)
+    ui.label(app.level().title, style: title_style, width: :fill)
     ui.label("bell {stroke_meter(world.now)}")
     ui.label("time {seconds(world.now).pad_start(7)}", style: Style { bold: true })
-    ui.label(best_time(app.ghosts.by_level.get(app.level.name)))
+    ui.label(best_time(app.ghosts.by_level.get(app.level().name)))
   })
 
   ui.canvas((edit frame) => draw_play(edit frame, app, play))
@@ -118,7 +117,7 @@ fn show_storage_trouble(app: App) {
 fn draw_play(edit frame: Frame, app: App, play: Play) {
   attempt = play.attempt
   camera = Camera.following(attempt.pupil.at, attempt.world, frame)
-  picture.draw_school(edit frame, camera, attempt.world, app.level.signs())
+  picture.draw_school(edit frame, camera, attempt.world, app.level().signs)
   if play.rival?.at(attempt.world.now) is some(at) {
     picture.draw_ghost(edit frame, camera, attempt.world, at)
   }
@@ -129,7 +128,7 @@ fn draw_play(edit frame: Frame, app: App, play: Play) {
 fn message(app: App, play: Play) -> Text {
   attempt = play.attempt
   match play.phase {
-    :ready => app.level.hint
+    :ready => app.level().hint
     :paused => "Paused. Press P to go on."
     :escaped => "{verdict(attempt.world.now, play.rival)} R races your ghost, Enter goes on."
     :running if attempt.caught_at is some(at) and attempt.world.now - at < caught_message_ticks =>

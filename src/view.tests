@@ -1,5 +1,6 @@
 // A Session runs the view with no terminal.
 import ./attempt { Attempt }
+import ./levels { BuiltIn }
 
 const right = "\x1b[C"
 const left = "\x1b[D"
@@ -30,12 +31,12 @@ fn Player.render(edit self) -> Frame {
 test "the menu lists the levels, and marks the chosen one" {
   var player = Player.new()
   screen = player.type_keys(down)
-  expect Level.all.all(level => screen.contains(level.title)) and screen.contains("> The Gym")
+  expect BuiltIn.all.all(level => screen.contains(level.title)) and screen.contains("> The Gym")
   expect player.type_keys(up).contains("> The Infants")
 }
 
 test "a level opens with its whole hint, and the clock stopped" {
-  level = each(Level.all)
+  level = each(BuiltIn.all)
   var player = Player.new()
   screen = player.type_keys(down.repeat(Int(level)) + "\r", ticks: 5)
   expect screen.contains(level.hint) and screen.contains(" 0.00s") and screen.contains("Q quit")
@@ -78,13 +79,13 @@ test "the arrows run, until another turns or stops the pupil" {
   var player = Player.new()
   _ = player.type_keys("{down}\r{first}", ticks: 5)
   _ = player.type_keys(then, ticks: 5)
-  expect player.attempt().pupil.at.x == Level.gym.school().start.x + cells
+  expect player.attempt().pupil.at.x == BuiltIn.gym.plan().school.start.x + cells
 }
 
 test "Space and the up arrow each lift the pupil two cells, once" {
   var player = Player.new()
   _ = player.type_keys("\r{each(" ", up)}", ticks: 22)
-  start = Level.infants.school().start
+  start = BuiltIn.infants.plan().school.start
   var heights = player.attempt().trail.map(spot => start.y - spot.y)
   heights.dedup()
   expect heights == [0, 1, 2, 1, 0] and player.attempt().trail.all(spot => spot.x == start.x)
@@ -144,7 +145,7 @@ test "the pupil is on the screen at every tick of an escape, however small it is
 
 test "each level opens with the pupil on the screen, at any size" (columns: u8, rows: u8) {
   var player = Player.new((2 + columns / 2, 4 + rows / 8))
-  for _ in Level.all {
+  for _ in BuiltIn.all {
     _ = player.type_keys("\r")
     expect player.sees_pupil()
     _ = player.type_keys("\x1b")
@@ -181,7 +182,7 @@ fn place_of(screen: Str, first: Char, second: Char) -> Size? {
 }
 
 test "an escape is compared with the best before it" {
-  rival = Ghost { trail: List.filled(101, Level.gym.school().start) }
+  rival = Ghost { trail: List.filled(101, BuiltIn.gym.plan().school.start) }
   expect verdict(100, none) == "Out in 5.00s!"
   expect verdict(99, rival) == "Out in 4.95s, a new best by 0.05s!"
   expect verdict(100, rival) == "Out in 5.00s, a dead heat."
@@ -199,5 +200,5 @@ test "a short menu still has the levels, and the whole path of a damaged file" {
   player.app.storage = :damaged(path)
   screen = player.type_keys("")
   expect screen.lines().map(line => line.trim()).join("").contains(path)
-  expect Level.all.all(level => screen.contains(level.title))
+  expect BuiltIn.all.all(level => screen.contains(level.title))
 }
