@@ -1,8 +1,10 @@
 // What the screen shows, and what each key does.
+import unicode
 import extra/term_ui as ui
 import extra/tui { Frame, Key, Style }
 import ./app { App, tick_time }
 import ./ghosts { Ghost, keeps_bests }
+import ./levels { Level }
 import ./picture { Camera }
 import ./play { Command, Play }
 import ./world { stroke_ticks }
@@ -47,10 +49,10 @@ pub fn show(edit app: App) {
 
 fn show_menu(app: App) {
   // On a short screen, the banner gives way to the levels and to any trouble with the ghost file.
-  ui.with_size((_, rows) => {
+  ui.with_size((columns, rows) => {
     ui.spacer()
     if rows >= banner_rows + app.levels.size { show_banner() }
-    show_levels(app)
+    show_levels(app, columns, rows)
     ui.spacer()
   })
 
@@ -69,13 +71,38 @@ fn show_banner() {
   ui.label("")
 }
 
-fn show_levels(app: App) {
-  for position, level in app.levels {
+const usual_title_width = 20
+
+fn show_levels(app: App, columns: Size, rows: Size) {
+  times = app.levels.map(level => times_of(level, app.ghosts.by_level.get(level.name)))
+  times_width = times.map(text => text.char_count()).max() else 0
+  widest_title = app.levels.map(level => unicode.display_width(level.title)).max() else 0
+
+  // A title gives way to the times, the marker and the spaces on either side of it.
+  title_width = min(max(widest_title, usual_title_width), max(columns - times_width - 3, 1))
+  (first, end) = in_sight(app.chosen, app.levels.size, rows)
+  for position in first..end {
     is_chosen = position == app.chosen
-    best = best_time(app.ghosts.by_level.get(level.name))
-    line = "{if is_chosen { ">" } else { " " }} {level.title.pad_end(20)} {best}"
+    title = unicode.pad_end(unicode.truncate(app.levels[position].title, title_width), title_width)
+    line = "{if is_chosen { ">" } else { " " }} {title} {times[position].pad_end(times_width)}"
     ui.label(line, style: if is_chosen { loud } else { Style {} }, align: :center)
   }
+}
+
+// Returns the range of the levels that there's room to list.
+fn in_sight(chosen: Size, count: Size, rows: Size) -> (Int, Int) {
+  claim 0 <= result.0 and result.1 <= count and result.1 - result.0 == min(count, rows)
+  claim if chosen < count and rows > 0 { result.0 <= chosen < result.1 }
+
+  shown = min(count, rows)
+  first = (chosen - shown / 2).clamp(0, count - shown)
+  (first, first + shown)
+}
+
+fn times_of(level: Level, best: Ghost?) -> Text {
+  is_matched = best is some(ghost) and ghost.ticks() <= level.to_beat.ticks
+  to_beat = seconds(level.to_beat.ticks).pad_start(7)
+  "{best_time(best)}   to beat {to_beat} {if is_matched { "★" } else { " " }}"
 }
 
 fn show_play(app: App, play: Play) {
@@ -95,12 +122,17 @@ fn show_play(app: App, play: Play) {
   }
 
   ui.label(message(app, play), style: loud, align: :center)
-  ui.label(
-    "←→ run  ↓ stop  Space jump  D door  R restart  P pause  Esc menu  Q quit",
-    style: quiet,
-    align: :center,
-  )
+
+  // The result takes the place of the keys for moving, so the picture keeps its size.
+  if play.phase == :escaped {
+    result = against_time_to_beat(world.now, app.level().to_beat.ticks)
+    ui.label("{result}  Esc menu  Q quit", align: :center)
+  } else {
+    ui.label(run_keys, style: quiet, align: :center)
+  }
 }
+
+const run_keys = "←→ run  ↓ stop  Space jump  D door  R restart  P pause  Esc menu  Q quit"
 
 fn show_storage_trouble(app: App) {
   trouble = match app.storage {
@@ -151,6 +183,19 @@ fn verdict(ticks: Size, rival: Ghost?) -> Text {
   } else {
     "{out}, {seconds(-lead)} off your best."
   }
+}
+
+fn against_time_to_beat(ticks: Size, to_beat: Size) -> Text {
+  lead = to_beat - ticks
+  how = if lead > 0 {
+    "{seconds(lead)} under"
+  } else if lead == 0 {
+    "level with"
+  } else {
+    "{seconds(-lead)} over"
+  }
+
+  "That's {how} the time to beat, {seconds(to_beat)}."
 }
 
 fn best_time(ghost: Ghost?) -> Text {

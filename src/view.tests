@@ -1,5 +1,6 @@
 // A Session runs the view with no terminal.
 import ./attempt { Attempt }
+import ./ghosts { Ghosts }
 import ./levels { BuiltIn }
 
 const right = "\x1b[C"
@@ -201,4 +202,62 @@ test "a short menu still has the levels, and the whole path of a damaged file" {
   screen = player.type_keys("")
   expect screen.lines().map(line => line.trim()).join("").contains(path)
   expect BuiltIn.all.all(level => screen.contains(level.title))
+}
+
+fn line_with(screen: Str, words: Str) -> Text {
+  screen.lines().first_where(line => line.contains(words)) else panic("it doesn't show {words}")
+}
+
+fn Player.give_best(edit self, name: Str, ticks: Size) {
+  var ghosts = Ghosts.new()
+  _ = ghosts.offer(name, Ghost { trail: List.filled(ticks + 1, BuiltIn.gym.plan().school.start) })
+  @app.add_ghosts(ghosts)
+}
+
+test "the menu has each time to beat, and a star where the best equals or beats it" {
+  (ticks, times) = each(
+    (Size(140), "best   7.00s   to beat   7.05s ★"),
+    (141, "best   7.05s   to beat   7.05s ★"),
+    (142, "best   7.10s   to beat   7.05s"),
+  )
+  var player = Player.new()
+  player.give_best("infants", ticks)
+  screen = player.type_keys("")
+  expect line_with(screen, "The Infants").trim().ends_with(times)
+  expect line_with(screen, "Big School").trim().ends_with("best       -   to beat  14.45s")
+}
+
+test "a menu of any height has the chosen level in sight, with its times" {
+  var player = Player.new((each(56, 80), each(2..12)))
+  for level in BuiltIn.all {
+    expect line_with(player.type_keys(""), "> {level.title}").contains("to beat")
+    _ = player.type_keys(down)
+  }
+}
+
+test "an escape is compared with the time to beat" {
+  expect against_time_to_beat(99, 100) == "That's 0.05s under the time to beat, 5.00s."
+  expect against_time_to_beat(100, 100) == "That's level with the time to beat, 5.00s."
+  expect against_time_to_beat(130, 100) == "That's 1.50s over the time to beat, 5.00s."
+}
+
+test "the keys of a time to beat, typed at the same ticks, get out in just that time" {
+  built_in = each(BuiltIn.all)
+  to_beat = built_in.level().to_beat
+  var player = Player.new()
+  _ = player.type_keys(down.repeat(Int(built_in)) + "\r")
+  for move in to_beat.moves {
+    key = match move {
+      :right => right
+      :left => left
+      :stop => down
+      :jump => " "
+    }
+
+    _ = player.type_keys(key, ticks: 4)
+  }
+
+  screen = player.type_keys("")
+  expect screen.contains("Out in {seconds(to_beat.ticks)}!")
+  expect screen.contains("That's level with the time to beat, {seconds(to_beat.ticks)}.")
 }
