@@ -38,8 +38,9 @@ pub type App {
       and best.trail.size <= play.attempt.trail.size
   }
 
-pub fn App.new() -> App {
-  App { levels: BuiltIn.all.map(built_in => built_in.level()) }
+// The player's own levels follow the four.
+pub fn App.new(own: [Level] = []) -> App {
+  App { levels: BuiltIn.all.map(built_in => built_in.level()) + own }
 }
 
 pub fn App.level(self) -> read Level { @levels[@chosen] }

@@ -1,3 +1,6 @@
+import ./plan { Plan }
+import ./samples { shed, shed_with_wall }
+
 fn app_after(commands: [Command]) -> App {
   var app = App.new()
   for command in commands { app.obey(command) }
@@ -89,4 +92,19 @@ test "an attempt that's given up leaves no ghost" {
   app.wait(10)
   app.obey(:restart)
   expect app.ghosts.by_level.is_empty()
+}
+
+fn own(text: Str) -> Level { Level.own("mine", Plan.new(text.lines())) }
+
+test "levels with the same marks share a ghost, and one with any other mark has none" {
+  var app = App.new([own(shed), own(shed_with_wall(":.")), own(shed)])
+  for command in [Command.up, :confirm, :right] { app.obey(command) }
+  app.wait(33)
+  var rivals = List<Size?>()
+  for _ in app.levels {
+    for command in [Command.back, :down, :confirm] { app.obey(command) }
+    rivals.push(app.play?.rival?.ticks())
+  }
+
+  expect rivals == [none, none, none, none, 33, none, 33]
 }

@@ -1,5 +1,6 @@
 // The schools that there are to escape from. `School.parse` explains the marks in their plans.
 import ./escape { Escape, Move }
+import ./fairness
 import ./plan { Plan }
 
 // A school in the menu. Its ghost is kept under `name`.
@@ -11,20 +12,49 @@ pub type Level {
   pub readonly name: Text,
   pub readonly to_beat: Escape,
 }
+  claim @name == name_for(@plan)
+
+// A level that the player drew. It fails if that isn't fair.
+pub fn Level.own(title: Str, plan: Plan) -> Level {
+  claim if succeeds {
+    identical(result.plan, plan) and result.to_beat.is_real(plan.school)
+  }
+
+  to_beat = fairness.check(plan.school)
+  hint = "A school of your own. The clock starts at your first move."
+  Level { title, hint, signs: [], plan, name: name_for(plan), to_beat }
+}
 
 pub fn BuiltIn.level(self) -> Level {
+  plan = @plan()
   Level {
     title: @title,
     hint: @hint,
     signs: @signs(),
-    plan: @plan(),
-    name: @name,
+    plan,
+    name: name_for(plan),
     to_beat: @to_beat(),
   }
 }
 
-// A ghost is saved under its level's name, so a level whose plan changes needs a new one.
-// levels.tests records which plan each name stands for.
+// A ghost belongs to a plan's marks, so they're its name. The four keep the names that their ghosts
+// have always been saved under, which no plan can spell.
+fn name_for(plan: Plan) -> Text {
+  for built_in in BuiltIn.all {
+    if built_in.plan().marks == plan.marks { return built_in.name }
+  }
+
+  plan.marks
+}
+
+// Levels share a best if and only if they have the same marks, and then they're the same school.
+pub proof fn a_ghost_has_one_school(a: Level, b: Level) {
+  claim (a.name == b.name) == (a.plan.marks == b.plan.marks)
+  claim if a.name == b.name { identical(a.plan.school, b.plan.school) }
+}
+
+// The four that come with the game. One whose plan changes needs a new name, or it would get the
+// old plan's ghost. levels.tests records which plan each name stands for.
 pub table BuiltIn | title: Str          | hint: Str {
   infants         | "The Infants"       | "Push into a wall while it's jelly. Jump off a jelly floor to go high."
   gym             | "The Gym"           | "Jump as a ring passes, and it carries you along with it."

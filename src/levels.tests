@@ -1,10 +1,10 @@
 import crc
 import random
 import ./attempt { Attempt }
-import ./fairness
 import ./grid { Spot }
 import ./pupil { Controls, Pupil }
 import ./routes
+import ./samples { shed }
 import ./school { Door, School }
 import ./world { World, stroke_ticks }
 
@@ -53,6 +53,21 @@ test "no level loses its ghosts by being renamed unawares" {
   for (name, _) in names_in_use {
     expect (BuiltIn.from_name(name) is none) == retired_names.has(name)
   }
+}
+
+fn name_of(text: Str) -> Text { name_for(Plan.new(text.lines())) }
+
+test "a plan with the marks of one of the four has its name, and so its ghost" {
+  built_in = each(BuiltIn.all)
+  expect built_in.level().name == built_in.name
+  expect name_of(built_in.plan().marks.replace("\n", "\r\n") + "\r\n\r\n") == built_in.name
+  expect name_of(built_in.plan().marks.replace("#", ":")) != built_in.name
+}
+
+// Ghosts are saved under this, so it can't change.
+test "any other plan's name is its marks, whatever its title" {
+  level = Level.own(each("shed", "infants"), Plan.new(shed.lines()))
+  expect level.name == "#B...#....\n#..@.#...G\n=========="
 }
 
 test "each of the four is fair, and its time to beat is what the search finds" {

@@ -9,6 +9,7 @@ pub const max_columns = 100
 // `marks` has an LF between each line and the next, whatever line ends the plan was drawn with.
 pub type Plan { pub readonly marks: Text, pub readonly school: Frozen<School> }
   claim identical(@school, School.parse(@marks))
+  claim @marks.has('G')
 
 pub fn Plan.new(lines: [Str]) -> Plan {
   drawn = lines[..lines.find_last_where(line => not line.is_empty()).map(y => y + 1) else 0]
