@@ -4,8 +4,11 @@ stet 55 sha384:26ddffcae810c9e652173bd82c143449b901fbec22662ef3d37be99e9c436ea6b
 limits src/main.stet
   may run nothing
   may edit $HOME/.local/state/jelly-bell, $XDG_STATE_HOME/jelly-bell
-  only src/ghost_file may use files
+  may read args
+  only src/ghost_file may use files except files.read
+  only src/ghost_file, src/plan_file may use files.read
 
 // This script plants a named pipe for the game to find.
 limits test/run.stet
   only test/run may use files
+  only test/run may use files.read

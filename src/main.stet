@@ -9,17 +9,42 @@ import system
 import terminal
 import extra/term_ui as ui
 import ./app { App }
+import ./fault { Fault }
 import ./ghost_file
 import ./ghosts { keeps_bests }
+import ./levels { Level }
+import ./plan_file
 import ./view
 
 // Escape a school whose bell turns its walls and floors to jelly.
-data Options is cli.Cli {}
+data Options {
+  plans: List<cli.File>,  // schools of your own, which follow the four in the menu
+}
+
+Options is cli.Cli { plans as "PLAN" }
 
 // How long the program has to finish after a signal such as SIGTERM.
 const time_to_stop = 5s
 
-claim never uses files except [ghost_file.load, ghost_file.save]
+claim never uses files except [ghost_file.load, ghost_file.save, plan_file.load]
+
+// Returns none if any file is refused, after a line on standard error for each that is.
+fn load_plans(files: [cli.File]) -> List<Level>? {
+  var levels = List<Level>(), is_any_refused = false
+  for file in files {
+    levels.push(plan_file.load(file.path())) catch e {
+      refusal = match e {
+        Fault(fault) => "{file.text()}: {fault.describe()}"
+        io.Error(reason) => reason.unquoted()
+      }
+
+      Log.line("jelly-bell: {system.unquoted_line(refusal)}")
+      is_any_refused = true
+    }
+  }
+
+  if is_any_refused { none } else { levels }
+}
 
 fn load_ghosts(edit app: App) {
   app.add_ghosts(ghost_file.load()) catch e {
@@ -71,8 +96,13 @@ fn run_on_screen(edit app: App) -> ui.Ending {
 }
 
 pub fn main() -> u8 {
-  _ = cli.read<Options>("jelly-bell") catch e { return cli.report(e) }
-  var app = App.new()
+  // A refused file stops the game before it takes over the screen or saves anything.
+  claim if plan_file.load failed _ {
+    result == 2 and run_on_screen never called and ghost_file.save never called
+  }
+
+  options = cli.read<Options>("jelly-bell") catch e { return cli.report(e) }
+  var app = App.new(load_plans(options.plans) else return 2)
   load_ghosts(edit app)
   ending = run_on_screen(edit app) catch e {
     return io.report(1, "jelly-bell: can't use the terminal: {e}")

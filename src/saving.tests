@@ -1,8 +1,8 @@
 // Whole games that meet a damaged ghost file. Each runs the real main on a simulated machine, with
 // a terminal of its own.
 import json
-import extra/tui
-import server/scenarios { HostProcess, main_host, read_file, start_command, wait, write_file }
+import server/scenarios { HostProcess, main_host, read_file, write_file }
+import ./games { press, quit, screen, start_game }
 import ./ghosts { Ghosts }
 import ./main
 
@@ -24,28 +24,6 @@ fn with_ghost_file(contents: Str, scene: fn()) {
     files: [(ghost_path, contents)],
     scene,
   )
-}
-
-fn start_game() -> HostProcess {
-  game = start_command("", has_terminal: true)
-  wait(1s)
-  game
-}
-
-fn screen(game: HostProcess) -> Text {
-  var pane = tui.Pane.new(80, 24, 0)
-  _ = pane.push(game.terminal_output().bytes)
-  pane.frame(0).text()
-}
-
-fn press(game: HostProcess, keys: Str, then_wait: Duration = 1s) {
-  game.type_text(keys)
-  wait(then_wait)
-}
-
-fn quit(game: HostProcess) -> Int? {
-  game.type_text("q")
-  game.wait_for_exit(1s)
 }
 
 fn escape_from_infants(game: HostProcess) {

@@ -1,0 +1,25 @@
+// Helpers for tests that run the real main on a simulated machine, with a terminal of 80 by 24.
+import extra/tui
+import server/scenarios { HostProcess, start_command, wait }
+
+pub fn start_game(arguments: Str = "") -> HostProcess {
+  game = start_command(arguments, has_terminal: true)
+  wait(1s)
+  game
+}
+
+pub fn screen(game: HostProcess) -> Text {
+  var pane = tui.Pane.new(80, 24, 0)
+  _ = pane.push(game.terminal_output().bytes)
+  pane.frame(0).text()
+}
+
+pub fn press(game: HostProcess, keys: Str, then_wait: Duration = 1s) {
+  game.type_text(keys)
+  wait(then_wait)
+}
+
+pub fn quit(game: HostProcess) -> Int? {
+  game.type_text("q")
+  game.wait_for_exit(1s)
+}

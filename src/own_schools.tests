@@ -1,0 +1,180 @@
+// Whole games that are given plan files.
+import server/scenarios { CommandResult, HostProcess, read_file, run_command, write_file }
+import ./games { press, quit, screen, start_game }
+import ./levels { BuiltIn }
+import ./main
+import ./samples { pit, shed, shed_with_wall }
+
+with scenarios
+
+const ghost_path = "/home/pupil/.local/state/jelly-bell/ghosts.json"
+
+const right = "\x1b[C"
+const up = "\x1b[A"
+const down = "\x1b[B"
+const escape = "\x1b"
+
+fn with_shed(scene: fn()) {
+  scenarios.run(
+    main.main,
+    autostart: false,
+    settings: ["HOME=/home/pupil"],
+    files: [("shed.txt", shed)],
+    scene,
+  )
+}
+
+// The menu's lines for the schools, with one space between their words.
+fn menu(game: HostProcess) -> List<Text> {
+  screen(game)
+    .lines()
+    .filter(line => line.contains("to beat"))
+    .map(line => line.words().list().join(" "))
+}
+
+// Opens the last school, presses → and nothing else, and quits.
+fn expect_out_in(time: Str, game: HostProcess) {
+  press(game, "{up}\r{right}", 3s)
+  expect screen(game).contains("Out in {time}") and quit(game) == 0
+}
+
+test "a file's school follows the four, and its escape is the ghost in the next game" {
+  with_shed(() => {
+    game = start_game("shed.txt")
+    expect menu(game)[4..] == ["shed best - to beat 1.55s"]
+    expect_out_in("1.65s", game)
+
+    next = start_game("shed.txt")
+    press(next, "{up}\r{down}")
+    expect screen(next).contains("°°") and read_file("shed.txt") == shed
+  })
+}
+
+test "a best follows the marks, through a new name and an edit that's undone" {
+  with_shed(() => {
+    expect_out_in("1.65s", start_game("shed.txt"))
+    write_file("hut.txt", "{shed}\n".replace("\n", "\r\n"))
+    expect menu(start_game("hut.txt"))[4].starts_with("hut best 1.65s")
+
+    write_file("shed.txt", shed_with_wall("#..").replace("=\n", "==\n"))
+    edited = start_game("shed.txt")
+    expect menu(edited)[4].starts_with("shed best -")
+    expect_out_in("1.75s", edited)
+
+    write_file("shed.txt", shed)
+    expect menu(start_game("shed.txt"))[4].starts_with("shed best 1.65s")
+  })
+}
+
+test "a ghost from an earlier version stays with its marks, and not with its name" {
+  set_time_limit(120s)
+  with_shed(() => {
+    trail = List.filled(142, `{"x":8,"y":13}`[..]).join(",")
+    write_file(ghost_path, `{"by_level":{"infants":{"trail":[` + trail + "]}}}")
+    write_file("infants.txt", shed)
+    game = start_game("infants.txt")
+    expect menu(game)[4].starts_with("infants best -")
+    expect_out_in("1.65s", game)
+
+    write_file("copy.txt", BuiltIn.infants.plan().marks)
+    lines = menu(start_game("copy.txt"))
+    expect lines[0] == "> The Infants best 7.05s to beat 7.05s ★"
+    expect lines[4] == "copy best 7.05s to beat 7.05s ★"
+  })
+}
+
+test "a school that isn't fair is refused" {
+  (plan, fault) = each(
+    (shed_with_wall("##"), "the search found no way out"),
+    (
+      pit(10),
+      "line 13, column 7: a dead end: you can get here, and the search found no way out again",
+    ),
+  )
+  with_shed(() => {
+    write_file("plan.txt", plan)
+    expect run_command("plan.txt")
+      == CommandResult { exit_code: 2, stderr: "jelly-bell: plan.txt: {fault}\n" }
+  })
+}
+
+test "a grille lets the sound through to a second layer of wall" {
+  with_shed(() => {
+    write_file("shed.txt", shed_with_wall(":#"))
+    expect_out_in("1.85s", start_game("shed.txt"))
+  })
+}
+
+test "each refused file has a line, and the game doesn't start" {
+  ghosts = each(none, some("not even ghosts"))
+  with_shed(() => {
+    if ghosts is some(contents) { write_file(ghost_path, contents) }
+    write_file("x.txt", shed.replace("G", "X"))
+    write_file("quiet.txt", shed.replace("B", "."))
+    game = start_game("shed.txt x.txt missing.txt quiet.txt")
+    expect game.wait_for_exit(1s) == 2 and read_file(ghost_path) == ghosts
+    expect game.terminal_output().lines() == [
+      "jelly-bell: x.txt: line 2, column 10: 'X' isn't a mark",
+      "jelly-bell: missing.txt: no such file or folder",
+      "jelly-bell: quiet.txt: there's no bell (B)",
+    ]
+  })
+}
+
+fn widened_shed(columns: Int) -> Text {
+  shed.lines().map(line => line.pad_end(columns, if line.has('=') { '=' } else { '.' })).join("\n")
+}
+
+test "a shed of 100 columns is accepted, and one of 101 isn't" {
+  with_shed(() => {
+    write_file("wide.txt", widened_shed(100))
+    write_file("wider.txt", widened_shed(101))
+    expect_out_in("1.65s", start_game("wide.txt"))
+    expect run_command("wider.txt") == CommandResult {
+      exit_code: 2,
+      stderr: "jelly-bell: wider.txt: line 1, column 101: a line can't have more than 100 marks\n",
+    }
+  })
+}
+
+test "the last of 30 files is in sight, however long its name, and Enter after it goes to the menu" {
+  set_time_limit(120s)
+  with_shed(() => {
+    names = List.filled_by(30, n => "{n + 1}-{"学校".repeat(n)}.txt")
+    for name in names { write_file(name, shed) }
+    game = start_game(names.join(" "))
+    press(game, up)
+    last = menu(game).last() else ""
+    expect last.starts_with("> 30-学校") and last.ends_with("… best - to beat 1.55s")
+    press(game, "\r{right}", 3s)
+    press(game, "\r")
+    expect menu(game).last() == last.replace("best -", "best 1.65s")
+  })
+}
+
+test "Enter after an escape from Big School opens the first file's school" {
+  with_shed(() => {
+    write_file("pit.txt", pit(4))
+    game = start_game("shed.txt pit.txt")
+    press(game, "{down}{down}{down}\r{right}", 25ms)
+    for move in BuiltIn.big_school.level().to_beat.moves {
+      press(game, if move == :jump { " " } else { right }, 200ms)
+    }
+
+    expect screen(game).contains("Out in 14.45s")
+    press(game, "\r")
+    expect screen(game).trim_start().starts_with("shed") and screen(game).contains("0.00s")
+  })
+}
+
+test "games that are open at once, each with a file of its own, both keep their bests" {
+  with_shed(() => {
+    write_file("hut.txt", shed_with_wall(":#"))
+    games = [start_game("shed.txt"), start_game("hut.txt")]
+    for game in games { game.type_text("{up}\r{right}") }
+    scenarios.wait(3s)
+    expect games.all(game => quit(game) == 0)
+    lines = menu(start_game("shed.txt hut.txt"))
+    expect lines[4].starts_with("shed best 1.65s") and lines[5].starts_with("hut best 1.85s")
+  })
+}
