@@ -1,10 +1,11 @@
 // The game as a whole: the menu, the run that's on, and what each command does. This module knows
 // nothing about the screen or the clock.
 import ./attempt { Attempt }
+import ./escape { Escape }
 import ./ghosts { Ghost, Ghosts, best_of, is_merge, keeps_bests }
 import ./grid { Unit }
 import ./levels { BuiltIn, Level }
-import ./play { Command, Phase, Play }
+import ./play { Command, Play }
 import ./pupil { Controls }
 import ./school { Door }
 
@@ -31,9 +32,9 @@ pub type App {
     identical(play.attempt.world.school, @levels[@chosen].plan.school)
   }
 
-  // No escape is missed. Once the pupil is at the gate, the level's best is at least as quick.
+  // No escape is missed. Once the player is at the gate, the level's best is at least as quick.
   claim if @play is some(play) { (play.phase == :escaped) == play.attempt.has_escaped() }
-  claim if @play is some(play) and play.phase == :escaped {
+  claim if @play is some(play) and play.phase == :escaped and not play.is_watched {
     @ghosts.by_level.get(@levels[@chosen].name) is some(best)
       and best.trail.size <= play.attempt.trail.size
   }
@@ -57,8 +58,11 @@ pub fn App.note_set_aside(edit self, name: Str) {
 
 pub fn App.is_running(self) -> Bool { @play?.phase == :running }
 
-spec fn ends_run(command: Command, phase: Phase) -> Bool {
-  command is :back | :restart or (command == :confirm and phase == :escaped)
+pub fn App.is_watching(self) -> Bool { @play?.is_watched == true }
+
+spec fn ends_run(command: Command, play: Play) -> Bool {
+  command is :back | :restart
+    or (command == :confirm and play.phase == :escaped and not play.is_watched)
 }
 
 pub fn App.obey(edit self, command: Command) {
@@ -66,7 +70,7 @@ pub fn App.obey(edit self, command: Command) {
 
   // A run is given up only by Esc or R, or by Enter at its end. Any other key leaves its trail and
   // its rival alone, and a new run is against the best.
-  claim if old @play is some(was) and not ends_run(command, was.phase) {
+  claim if old @play is some(was) and not ends_run(command, was) {
     @play is some(play) and play.attempt.trail == was.attempt.trail and play.rival == was.rival
   } else if @play is some(play) {
     play.attempt.world.now == 0 and play.rival == @ghosts.by_level.get(@level().name)
@@ -74,8 +78,31 @@ pub fn App.obey(edit self, command: Command) {
     true
   }
 
-  // The clock waits for a move. Only a move or P ends a pause, and only P begins one.
-  claim if @play is some(play) {
+  // Watching begins only with W in the menu, and lasts until R or Esc.
+  claim @is_watching()
+    == if old @play is none {
+      command == :watch
+    } else {
+      (old self).is_watching() and command is not :back | :restart
+    }
+
+  // It starts at once, P pauses it or starts it again, and no other key does anything to it.
+  claim if @play is some(play) and play.is_watched {
+    @chosen == old @chosen
+      and if old @play is some(was) {
+        identical(play, Play { ..was, phase: play.phase })
+          and play.phase == match (was.phase, command) {
+            (:running, :pause) => :paused
+            (:paused, :pause) => :running
+            else => was.phase
+          }
+      } else {
+        play.phase == :running
+      }
+  }
+
+  // The player's clock waits for a move. Only a move or P ends a pause, and only P begins one.
+  claim if @play is some(play) and not play.is_watched {
     play.phase == match ((old @play)?.phase, command) {
       (none, _) | (_, :restart) | (some(:escaped), :confirm) => :ready
       (some(:escaped), _) => :escaped
@@ -86,7 +113,10 @@ pub fn App.obey(edit self, command: Command) {
   }
 
   // In a run, each move does its own job and no other.
-  claim if old @play is some(was) and was.phase != :escaped and not ends_run(command, was.phase) {
+  claim if old @play is some(was)
+      and not was.is_watched
+      and was.phase != :escaped
+      and not ends_run(command, was) {
     @play is some(play)
       and play.controls.heading == match command {
         :left => -1
@@ -110,6 +140,7 @@ pub fn App.obey(edit self, command: Command) {
   match command {
     :back => @play = none
     :restart => @start()
+    _ if @is_watching() and command != :pause => {}
     :confirm if phase == :escaped => {
       @play = none
       is_last = @chosen == @levels.size - 1
@@ -129,6 +160,7 @@ fn App.obey_in_menu(edit self, command: Command) {
     :up => @choose(-1)
     :down => @choose(1)
     :confirm | :jump => @start()
+    :watch => @start(is_watched: true)
     :left | :right | :door | :pause | :restart | :back => {}
   }
 }
@@ -139,15 +171,30 @@ fn App.choose(edit self, step: Unit) {
   @chosen = (@chosen + step).floor_mod(@levels.size)
 }
 
-fn App.start(edit self) {
+fn App.start(edit self, is_watched: Bool = false) {
   @play = Play {
     attempt: Attempt.new(@level().plan.school),
     rival: @ghosts.by_level.get(@level().name),
+    is_watched,
+    phase: if is_watched { :running } else { :ready },
+  }
+}
+
+// What the keys have made of the controls, once any that a watched run has due is pressed.
+spec fn controls_due(play: Play, to_beat: Escape) -> Controls {
+  if not play.is_watched or play.phase != :running { return play.controls }
+  match to_beat.key_at(play.attempt.world.now) {
+    some(:left) => Controls { ..play.controls, heading: -1 }
+    some(:right) => Controls { ..play.controls, heading: 1 }
+    some(:down) => Controls { ..play.controls, heading: 0 }
+    some(:jump) => Controls { ..play.controls, jumps: true }
+    else => play.controls
   }
 }
 
 pub fn App.tick(edit self) {
   claim @chosen == old @chosen and @play?.rival == (old @play)?.rival
+  claim @is_watching() == (old self).is_watching()
   claim if old @play is some(was) {
     @play is some(play)
       and play.attempt.trail
@@ -159,17 +206,27 @@ pub fn App.tick(edit self) {
   }
 
   // The pupil gets the controls as the keys left them. A heading lasts, and a jump is used once.
-  claim before Attempt.tick(_, controls) { controls == (old @play)?.controls }
+  claim before Attempt.tick(_, controls) {
+    old @play is some(was) and controls == controls_due(was, (old self).level().to_beat)
+  }
+
   claim if old @play is some(was) {
-    @play?.controls
-      == Controls { ..was.controls, jumps: was.controls.jumps and was.phase != :running }
+    due = controls_due(was, @level().to_beat)
+    @play?.controls == Controls { ..due, jumps: due.jumps and was.phase != :running }
   }
 
   // A tick neither starts the clock nor pauses it.
   claim @play?.phase == (old @play)?.phase or ((old self).is_running() and @play?.phase == :escaped)
 
-  // The run that has just reached the gate is offered as its level's ghost, and nothing else is.
-  claim if (old self).is_running() and @play is some(play) and play.attempt.has_escaped() {
+  // Watching never counts as an escape, and saves nothing.
+  claim if @is_watching() { identical(@ghosts, old @ghosts) and @storage == old @storage }
+
+  // The player's run that has just reached the gate is offered as its level's ghost, and nothing
+  // else is.
+  claim if (old self).is_running()
+      and @play is some(play)
+      and not play.is_watched
+      and play.attempt.has_escaped() {
     @ghosts.by_level.get(@level().name)
       == best_of((old @ghosts).by_level.get(@level().name), Ghost { trail: play.attempt.trail })
   } else {
@@ -186,8 +243,12 @@ pub fn App.tick(edit self) {
   edit play = @play else return
   if play.phase != :running { return }
 
+  if play.is_watched and @levels[@chosen].to_beat.key_at(play.attempt.world.now) is some(key) {
+    play.obey(key)
+  }
+
   play.tick()
-  if play.phase == :escaped {
+  if play.phase == :escaped and not play.is_watched {
     ghost = Ghost { trail: play.attempt.trail }
     if @ghosts.offer(@levels[@chosen].name, ghost) { @storage = :save_due }
   }

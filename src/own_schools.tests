@@ -28,7 +28,7 @@ fn with_shed(scene: fn()) {
 fn menu(game: HostProcess) -> List<Text> {
   screen(game)
     .lines()
-    .filter(line => line.contains("to beat"))
+    .filter(line => line.contains(" best "))
     .map(line => line.words().list().join(" "))
 }
 
@@ -176,5 +176,28 @@ test "games that are open at once, each with a file of its own, both keep their 
     expect games.all(game => quit(game) == 0)
     lines = menu(start_game("shed.txt hut.txt"))
     expect lines[4].starts_with("shed best 1.65s") and lines[5].starts_with("hut best 1.85s")
+  })
+}
+
+test "watching The Gym takes the time that the menu gave, and leaves no ghost" {
+  with_shed(() => {
+    game = start_game()
+    expect menu(game)[1] == "The Gym best - to beat 12.05s"
+    press(game, "{down}w", 3s)
+    press(game, "\x1b[Dd", 10s)
+    expect screen(game).contains("time  12.05s") and screen(game).contains("That's the gate")
+    press(game, "r{down}")
+    expect not screen(game).contains("watching") and not screen(game).contains("°°")
+    expect quit(game) == 0 and read_file(ghost_path) is none
+  })
+}
+
+test "a file's time to beat can be watched too" {
+  with_shed(() => {
+    game = start_game("shed.txt")
+    press(game, "{up}w", 3s)
+    expect screen(game).contains("time   1.55s") and screen(game).contains("That's the gate")
+    press(game, escape)
+    expect menu(game)[4] == "> shed best - to beat 1.55s"
   })
 }

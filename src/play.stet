@@ -3,7 +3,7 @@ import ./attempt { Attempt }
 import ./ghosts { Ghost }
 import ./pupil { Controls }
 
-pub type Command = left | right | up | down | jump | door | pause | restart | confirm | back
+pub type Command = left | right | up | down | jump | door | pause | restart | confirm | back | watch
 
 // The clock only goes while it's `running`.
 pub type Phase = ready | running | paused | escaped
@@ -11,7 +11,8 @@ pub type Phase = ready | running | paused | escaped
 // A terminal doesn't say when a key is let go, so `controls.heading` lasts until another is chosen.
 pub data Play {
   attempt: Attempt,
-  rival: Ghost?,  // the best escape when this attempt began
+  rival: Ghost?,             // the best escape when this attempt began
+  is_watched: Bool = false,  // the keys are those of the time to beat, and not the player's
   phase: Phase = :ready,
   controls: Controls = Controls {},
   set_aside_as: Text? = none,  // the new name of a damaged ghost file that this escape's save found
@@ -31,7 +32,7 @@ pub fn Play.obey(edit self, command: Command) {
       return
     }
     :pause if @phase == :paused => {}
-    :pause | :confirm | :restart | :back => return
+    :pause | :confirm | :restart | :back | :watch => return
   }
 
   @phase = :running

@@ -6,7 +6,7 @@ import ./app { App, tick_time }
 import ./ghosts { Ghost, keeps_bests }
 import ./levels { Level }
 import ./picture { Camera }
-import ./play { Command, Play }
+import ./play { Command, Phase, Play }
 import ./world { stroke_ticks }
 
 const title_style = Style { color: :magenta, bold: true }
@@ -25,6 +25,7 @@ table command_for(key: Key) -> Command? {
   :char('d' | 'D') => :door
   :char('p' | 'P') => :pause
   :char('r' | 'R') => :restart
+  :char('w' | 'W') => :watch
   :enter           => :confirm
   :escape          => :back
   else             => none
@@ -57,7 +58,7 @@ fn show_menu(app: App) {
   })
 
   show_storage_trouble(app)
-  ui.label("↑↓ choose  Enter play  Q quit", style: quiet, align: :center)
+  ui.label("↑↓ choose  Enter play  W watch the time to beat  Q quit", style: quiet, align: :center)
 }
 
 const banner_rows = 6
@@ -116,15 +117,17 @@ fn show_play(app: App, play: Play) {
   })
 
   ui.canvas((edit frame) => draw_play(edit frame, app, play))
-  if play.phase == :escaped { show_storage_trouble(app) }
+  if play.phase == :escaped and not play.is_watched { show_storage_trouble(app) }
   if play.set_aside_as is some(name) {
     ui.text("The damaged ghost file is now {name}.", align: :center)
   }
 
   ui.label(message(app, play), style: loud, align: :center)
 
-  // The result takes the place of the keys for moving, so the picture keeps its size.
-  if play.phase == :escaped {
+  if play.is_watched {
+    ui.label("R play it yourself  P pause  Esc menu  Q quit", style: quiet, align: :center)
+  } else if play.phase == :escaped {
+    // The result takes the place of the keys for moving, so the picture keeps its size.
     result = against_time_to_beat(world.now, app.level().to_beat.ticks)
     ui.label("{result}  Esc menu  Q quit", align: :center)
   } else {
@@ -159,6 +162,10 @@ fn draw_play(edit frame: Frame, app: App, play: Play) {
 
 fn message(app: App, play: Play) -> Text {
   attempt = play.attempt
+  if play.is_watched {
+    return watching_message(app.level().to_beat.ticks, play.phase)
+  }
+
   match play.phase {
     :ready => app.level().hint
     :paused => "Paused. Press P to go on."
@@ -170,6 +177,15 @@ fn message(app: App, play: Play) -> Text {
       some(_) => "D opens the door."
       none => ""
     }
+  }
+}
+
+fn watching_message(to_beat: Size, phase: Phase) -> Text {
+  watching = "You're watching the time to beat, {seconds(to_beat)}."
+  match phase {
+    :ready | :running => watching
+    :paused => "{watching} Paused. Press P to go on."
+    :escaped => "{watching} That's the gate."
   }
 }
 

@@ -112,14 +112,14 @@ test "Q quits, from the menu or from a run" {
   expect player.session.has_quit()
 }
 
-type Press = Int where 0 <= it < 11
+type Press = Int where 0 <= it < 12
 
 test "any keys can be pressed, on a screen of any size" (
   columns: u8,
   rows: u8,
   presses: [Press; 16],
 ) {
-  keys = [right, left, up, down, " ", "d", "p", "r", "\r", "\x1b", "x"]
+  keys = [right, left, up, down, " ", "d", "p", "r", "w", "\r", "\x1b", "x"]
   var player = Player.new((columns / 2, rows / 4))
   for press in presses { _ = player.type_keys(keys[press], ticks: 1) }
   expect not player.session.has_quit()
@@ -260,4 +260,45 @@ test "the keys of a time to beat, typed at the same ticks, get out in just that 
   screen = player.type_keys("")
   expect screen.contains("Out in {seconds(to_beat.ticks)}!")
   expect screen.contains("That's level with the time to beat, {seconds(to_beat.ticks)}.")
+}
+
+test "W shows the time to beat at normal speed, whatever other keys are pressed" {
+  built_in = each(BuiltIn.all)
+  ticks = built_in.level().to_beat.ticks
+  var player = Player.new()
+  expect player.type_keys(down.repeat(Int(built_in)) + "w").contains("You're watching")
+  for now in 0..ticks {
+    expect not player.attempt().has_escaped() and player.attempt().world.now == now
+    _ = player.type_keys([left, "d", " ", down, "\r", "w", up][now % 7], ticks: 1)
+  }
+
+  screen = player.type_keys("\r", ticks: 5)
+  expect player.attempt().has_escaped() and screen.contains("time {seconds(ticks).pad_start(7)}")
+  expect screen.contains("You're watching") and not screen.contains("Out in")
+  expect player.app.ghosts.by_level.is_empty() and player.app.storage == :up_to_date
+}
+
+test "only P ends a pause while watching, and Esc goes to the menu" {
+  var player = Player.new()
+  _ = player.type_keys("W", ticks: 10)
+  paused = player.type_keys("p{right} d", ticks: 5)
+  expect [" 0.50s", "Paused", "You're watching"].all(words => paused.contains(words))
+  expect player.type_keys("p", ticks: 5).contains(" 0.75s")
+  expect player.type_keys("\x1b").contains("> The Infants")
+}
+
+test "my ghost runs beside what I watch, and stays my best although it's slower" {
+  var player = Player.new()
+  player.give_best("infants", 500)
+  expect player.type_keys("w", ticks: 20).contains("°°")
+  expect player.type_keys("", ticks: 130).contains("best  25.00s")
+}
+
+test "R turns watching into a run of my own, in which W does nothing" {
+  var player = Player.new()
+  _ = player.type_keys("w", ticks: each(0, 20, 150))
+  screen = player.type_keys("rw", ticks: 5)
+  expect screen.contains(BuiltIn.infants.hint) and screen.contains(" 0.00s")
+  expect not player.type_keys("{right}w", ticks: 5).contains("watching")
+  expect player.attempt().pupil.at.x == BuiltIn.infants.plan().school.start.x + 2
 }
