@@ -18,6 +18,9 @@ pub data Escape { moves: List<Move>, ticks: Size }
 
 // The key to press when the clock shows this tick.
 pub fn Escape.key_at(self, now: Size) -> Command? {
+  // There's at most one key in any 4 ticks, and it never works a door.
+  claim if result is some(key) { now % 4 == 0 and key is :left | :right | :down | :jump }
+
   if now % move_ticks == 0 { @moves.get(now / move_ticks)?.command } else { none }
 }
 

@@ -41,7 +41,7 @@ pub fn BuiltIn.level(self) -> Level {
 // have always been saved under, which no plan can spell.
 fn name_for(plan: Plan) -> Text {
   for built_in in BuiltIn.all {
-    if built_in.plan().marks == plan.marks { return built_in.name }
+    if built_in.marks() == plan.marks { return built_in.name }
   }
 
   plan.marks
@@ -67,7 +67,7 @@ const gym_plan: Str = embed "plans/gym.txt"
 const corridor_plan: Str = embed "plans/corridor.txt"
 const big_school_plan: Str = embed "plans/big_school.txt"
 
-pub fn BuiltIn.plan(self) -> Plan {
+fn BuiltIn.marks(self) -> Str {
   text = match self {
     :infants => infants_plan
     :gym => gym_plan
@@ -75,7 +75,11 @@ pub fn BuiltIn.plan(self) -> Plan {
     :big_school => big_school_plan
   }
 
-  Plan.new(text.lines()) catch _ { panic("a level's plan is faulty") }
+  text.trim_end()
+}
+
+pub fn BuiltIn.plan(self) -> Plan {
+  Plan.new(@marks().lines()) catch _ { panic("a level's plan is faulty") }
 }
 
 // What the search finds, written out so that the menu needn't wait for it. If the search or the

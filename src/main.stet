@@ -30,6 +30,8 @@ claim never uses files except [ghost_file.load, ghost_file.save, plan_file.load]
 
 // Returns none if any file is refused, after a line on standard error for each that is.
 fn load_plans(files: [cli.File]) -> List<Level>? {
+  claim (result is none) == (plan_file.load failed _)
+
   var levels = List<Level>(), is_any_refused = false
   for file in files {
     levels.push(plan_file.load(file.path())) catch e {

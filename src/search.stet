@@ -6,7 +6,7 @@ import ./escape { Escape, Move, move_ticks }
 import ./grid { Spot, Unit }
 import ./pupil { Controls, Pupil, has_room }
 import ./timetable { Instant, Timetable }
-import ./world { stroke_ticks }
+import ./world { Surroundings, stroke_ticks }
 
 // A key that was pressed, and the position in `presses` of the one before it.
 data Press { move: Move, after: u32? }
@@ -25,9 +25,17 @@ pub type Search {
   pub readonly places: Set<Spot> = Set(),  // the open cells that have been stood on, in order
   pub readonly escape: Escape? = none,     // the quickest so far
 }
+  claim every runner in @runners { fits(runner.pupil, @timetable) }
+
+// No door moves, so it's the same at any tick.
+spec fn fits(pupil: Pupil, timetable: Timetable) -> Bool {
+  has_room(pupil, Instant { timetable, now: 0 })
+}
 
 // Sets off from the middle of a cell at the tick `now`. An escape's time counts from tick 0.
 pub fn Search.new(timetable: Timetable, from: Spot, now: Size) -> Search {
+  require Instant { timetable, now }.is_open(from)
+
   Search {
     timetable,
     now,
@@ -91,6 +99,10 @@ fn likeness_of(pupil: Pupil, heading: Unit, now: Size) -> Likeness {
 
 // Returns the pupil as the next key falls due, or none if they're out by then.
 fn Search.follow(edit self, take pupil: Pupil, controls: Controls, press: Press) -> Pupil? {
+  proved require fits(pupil, @timetable)
+
+  claim if result is some(moved) { fits(moved, @timetable) }
+
   for tick in 1..=move_ticks {
     instant = Instant { timetable: @timetable, now: @now + tick }
     pupil.step(instant, Controls { ..controls, jumps: controls.jumps and tick == 1 })
