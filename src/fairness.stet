@@ -9,7 +9,7 @@ import ./world { stroke_ticks }
 
 // Work is counted and not timed, so that the same marks get the same verdict on any machine. A unit
 // is trying every key for one pupil, and this many take about ten seconds.
-const most_work = 14_000_000
+pub const most_work = 14_000_000
 
 // Spreading a ring over this many cells, by a tick, takes about as long as a unit of work.
 const cells_per_unit = 100

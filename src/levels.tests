@@ -70,10 +70,11 @@ test "any other plan's name is its marks, whatever its title" {
   expect level.name == "#B...#....\n#..@.#...G\n=========="
 }
 
-test "each of the four is fair, and its time to beat is what the search finds" {
+// A tenth of the work that's allowed is about a second's.
+test "each of the four is soon found fair, and its time to beat is what the search finds" {
   set_time_limit(120s)
   level = each(BuiltIn.all).level()
-  found = fairness.check(level.plan.school)
+  found = fairness.check(level.plan.school, work: fairness.most_work / 10)
   expect written(found) == written(level.to_beat)
 }
 

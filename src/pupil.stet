@@ -42,7 +42,7 @@ pub fn Pupil.new(at: Spot) -> Pupil { Pupil { at } }
 // fast, and can both still jump or both can't. With whole cells, a search misses many ways out.
 pub fn Pupil.rough_pose(self) -> u8 {
   quarter = 2 * (2 * @height / cell) + 2 * @across / cell
-  u8(8 * ((@rise + fall_speed + 1) / 2) + 2 * quarter + Int(@footing > 1))
+  u8(8 * ((@rise + fall_speed + 1) / 4) + 2 * quarter + Int(@footing > 1))
 }
 
 pub fn Pupil.is_standing(self, world: any Surroundings) -> Bool {
