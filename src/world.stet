@@ -187,3 +187,10 @@ pub World is Surroundings {
   fn touch(self, spot: Spot) -> Touch? { @touch(spot) }
   fn stuff(self, spot: Spot) -> Stuff { @stuff(spot) }
 }
+
+// So what's claimed of a pupil in any surroundings is true of the world's own cells and rings.
+pub proof fn surrounds_as_it_is(world: World, spot: Spot) {
+  claim Surroundings.is_open(world, spot) == world.is_open(spot)
+  claim Surroundings.touch(world, spot) == world.touch(spot)
+  claim Surroundings.stuff(world, spot) == world.stuff(spot)
+}
