@@ -40,13 +40,17 @@
 - The player is always on the screen, if it has room for any of the school.
 - A menu that's too short for everything drops its banner first.
 - An escape that ties with the best leaves the old ghost in place.
-- A ghost belongs to a plan's marks. It's saved under them, or under the school's old name if they're
-  the marks of one of the four. Bests for schools that aren't in the menu are kept.
+- A ghost belongs to a plan's marks. It's saved under them, or under the school's old name if
+  they're the marks of one of the four. Bests for schools that aren't in the menu are kept.
 - The chosen school is always in sight in the menu, with its best and its time to beat. A long title
   is cut short to make room for them.
-- If any plan file is refused, the game doesn't start, and exits with 2. Each such file gets one line
-  on standard error, with one fault.
+- If any plan file is refused, the game doesn't start, and exits with 2. Each such file gets one
+  line on standard error, with one fault.
 - A plan with no way out is refused for that, and not for a dead end.
+- A title keeps a dot at the start of the file's name, and shows a control character as �.
+- A plan file may begin with a byte-order mark. An empty line before its last marks is a fault.
+- A place counts as stood on even if the search only ran across it.
+- After an escape, the result against the time to beat takes the place of the keys for moving.
 - A plan file that's a folder, a named pipe or a device is refused without being read.
 - While I watch, only P ends a pause. The pupil then waits at the gate until R, Esc or Q.
 - A saved trail is believed, and an old best is kept even if the physics have changed since.

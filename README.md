@@ -1,9 +1,10 @@
 # The Jelly Bell
 
 A terminal game. Escape a school whose bell sends out rings that briefly turn walls and floors to
-jelly. There are four schools, and your best escape from each runs beside you as a ghost.
+jelly. There are four schools, and you can draw more. Each has a time to beat, and your best escape
+runs beside you as a ghost.
 
-    stet build && tmp/main
+    stet build && tmp/main [PLAN...]
 
 It looks best in a color terminal of at least 80 by 24.
 
@@ -16,6 +17,7 @@ It looks best in a color terminal of at least 80 by 24.
 | Space or ↑ | Jump. |
 | D | Open or shut a door within three cells, across open air. |
 | R, P, Esc, Q | Restart, pause, go to the menu, quit. |
+| W | In the menu, watch the time to beat. R then begins a run of your own. |
 
 The bell strikes every 4 seconds, and whatever a ring reaches is jelly for 1.2 seconds.
 
@@ -24,6 +26,10 @@ The bell strikes every 4 seconds, and whatever a ring reaches is jelly for 1.2 s
 - **Rings** carry you along while you're in the air. You can also outrun them.
 - **Shut doors** hold the sound for 2 seconds. Walls and floors stop it, and grilles (`≡≡`) don't.
 
+A school's **time to beat** is the quickest escape that the game's search found, pressing one key
+every 4 ticks (0.2 seconds) and working no door. The menu has a ★ where your best equals or beats
+it.
+
 Ghosts are saved in `~/.local/state/jelly-bell/ghosts.json`, or in `$XDG_STATE_HOME/jelly-bell` if
 that variable is set. Delete the file to start again. An edited file isn't checked against the
 schools, so any ghost in it is believed. A ghosts.json that links outside its folder is refused.
@@ -31,6 +37,58 @@ schools, so any ghost in it is believed. A ghosts.json that links outside its fo
 If the file is damaged, the menu says so. Your next best escape sets it aside in the same folder, as
 `ghosts.damaged-1.json` or under the lowest number that's free, and saves every best that the game
 holds in a new one.
+
+## Drawing a school
+
+Save this as shed.txt, and run `tmp/main shed.txt`.
+
+```
+#B...#....
+#..@.#...G
+==========
+```
+
+A plan is the school seen from the side: up to 30 equal lines of up to 100 marks. Windows line ends
+and empty last lines are fine. Beyond its edges everything is hard, and never turns to jelly.
+
+| Mark | |
+|-|-|
+| `.` | Air. |
+| `#` | Wall. Sound only softens the layer that it touches, so `##` needs a ring on each side. |
+| `:` | Grille, a wall that lets the sound through. |
+| `=` | Floor. |
+| `D` `d` | A shut door, an open door. Marks above one another are one door, and must agree. |
+| `B` `@` | The bell and the start. There's one of each. |
+| `G` | A gate. There's at least one. |
+
+Give as many files as you like. They're only read, and their schools follow the four, each titled
+with its file's name. If any is refused, the game prints one fault for each such file and exits
+with 2.
+
+A best belongs to a plan's marks, whatever the file is called. Changing a mark makes a new school
+with no ghost, and changing it back brings the old ghost back. No best is ever cleared away.
+
+### Is it fair?
+
+The game searches each plan from the start, with the doors left as drawn. It refuses one if it finds
+no way out, or finds a dead end: a place that it can get to and stand on, but not get out from.
+Big School takes about a second. A plan that would take over ten or so, such as a corridor that
+winds through all 30 lines, is refused as too intricate. Work is counted and not timed, so the same
+marks get the same verdict and time on any machine.
+
+The search can't try everything.
+
+- It presses keys only on every fourth tick. Of pupils in the same quarter of a cell, moving much
+  alike at the same point of the bell's stroke, it follows only the first. So it may miss a quicker
+  escape, or a way that takes fine timing, and refuse a plan that you could get out of.
+- For the same reasons it may miss a way into a dead end, and accept a plan that has one.
+- It never works a door. It won't find a way out that needs that, nor a dead end that you get into
+  by it.
+- It tries each place from the middle of the cell, once the sound has spread through the school. It
+  takes any landing on a place that leads out as good enough. Being kept in the air for ever isn't
+  seen as a dead end.
+
+If you do get stuck, R starts again.
 
 ## What's proved
 
@@ -50,8 +108,8 @@ holds in a new one.
   most a cell across and then a cell up or down in a tick, through nothing hard.
 - A wall that hardens round you puts you back in the last open cell that you were in. The run goes
   on, and no door changes.
-- In the air, a ring adds its own speed to yours, whichever way it's going, and of two rings it's the
-  later stroke's. Diagonally that's rounded down, by a tenth. The proof leaves out a move that
+- In the air, a ring adds its own speed to yours, whichever way it's going, and of two rings it's
+  the later stroke's. Diagonally that's rounded down, by a tenth. The proof leaves out a move that
   something solid blocks, or that takes you into a wall.
 - A jump leaves jelly at the speed of a bounce, and hard ground at that of a plain jump. However you
   come down on something, jelly bounces you and anything else ends your fall. How high those speeds
@@ -61,15 +119,28 @@ holds in a new one.
 
 - Running, stopping, jumping and working a door each do their own job and no other, and the next
   tick moves you by them. A run lasts until you turn or stop, and a jump is used once.
-- The clock waits for your first move. Only P pauses it, and only P or a move starts it again.
+- In your own run, the clock waits for your first move. Only P pauses it, and only P or a move
+  starts it again.
 - A run is given up only by R or Esc, or by Enter once you're out. R starts the same level again,
   and Esc goes to the menu. Which key is which is only tested.
+- Watching begins only with W in the menu, and lasts until R or Esc. P pauses it and starts it
+  again, and no other key affects it. The pupil is moved by the keys of the time to beat, at most
+  one in any 4 ticks. Watching changes no ghost, and makes no save due.
+
+**Your own schools**
+
+- If a file is refused, the game exits with 2, without taking over the screen or saving.
+- A file's time to beat is checked each time that it's loaded: its keys are pressed in a real run,
+  which has to reach the gate in just that time. The four's are only tested, in the same way.
 
 **Ghosts**
 
 - Each tick of a run adds your position to its trail, and no key changes the trail, short of ending
-  the run. When you reach the gate, that very trail becomes the level's ghost if and only if it's
-  the level's first or quickest. If it is, a save becomes due. No other level's ghost changes.
+  the run. When you reach the gate yourself, that very trail becomes the level's ghost if and only
+  if it's the level's first or quickest. If it is, a save becomes due. No other level's ghost
+  changes.
+- Two levels share a best if and only if their plans have the same marks, and then they're the same
+  school. Getting the marks from a file, and that the four keep their old ghosts, are only tested.
 - A new run's rival is its level's best. No key, tick or save drops a best or replaces it with a
   slower one, and no key or tick cancels a save that's due.
 - A save writes, for each level, the quicker of the file's ghost and the game's, or the file's if
@@ -77,20 +148,26 @@ holds in a new one.
   read what it finds to be a pipe or a device.
 - Only bytes that aren't ghosts are set aside. A save writes over them only after it has saved those
   very bytes as a new file, which replaces nothing. That file's name and folder are only tested.
-- The proofs about the game as a whole assume that the four plans can be read, which is tested.
+- The proofs about the game as a whole assume that each level's plan can be read, as it was when
+  the game started.
 
 ## What's only tested
 
-- Reading a plan, and that a level's plan doesn't change unless its name does.
+- Reading a plan and reporting its faults, and that none of the four's plans changes unless its name
+  does.
+- The search and its verdicts. That the four are fair, and that their times to beat are the ones
+  that it finds. test/plans.sh gives the built game the largest plans, and files that aren't plans.
 - Gravity, how early or late a jump can be pressed, and that reaching the gate is an escape.
 - That a soft wall can be got through, how fast, and only by pushing.
-- That each school has a way out from every cell that you can stand on, at five key presses a
-  second, with its doors left in every possible way. That search starts from the middle of a cell,
-  once the rings have settled. Other starts, such as mid-air or inside a wall, are only sampled, by
-  random play. The same search finds no way out without the jelly, however the doors are left.
+- That each of the four has a way out from every cell that you can stand on, at five key presses a
+  second, with its doors left in every possible way. A second search, which only the tests have,
+  starts from the middle of a cell, once the rings have settled. Other starts, such as mid-air or
+  inside a wall, are only sampled, by random play. The same search finds no way out without the
+  jelly, however the doors are left.
 - That a due save is made at once, and a failed one tried again at the end. That saving and loading
   use the same file, and cope with games that save at once and with a failing disk. That a damaged
   file does get set aside, and that its bytes outlast a power cut at any step.
 - The screens and keys, including that the ghost is drawn where you were at the same tick, and that
-  you're always on the screen. Of that, only the camera's arithmetic is proved. test/run.stet plays
-  the built game to the gate, meets its ghost, and plays with a named pipe for a ghost file.
+  you and the chosen school are always on the screen. Of that, only the arithmetic of the camera and
+  of the menu's scrolling is proved. test/run.stet plays the built game to the gate, meets its
+  ghost, and plays with a named pipe for a ghost file.
