@@ -1,5 +1,11 @@
 # Notes
 
+## Open question
+- What should a door do if I'm in its way when its 3 seconds are up? Shutting would break rule 3 if
+  I'm in the doorway, and rule 4 if I'm in a wall that I went into from the doorway. So in those two
+  places it waits, and shuts on the tick that I'm clear. I can hold a door open by standing in it.
+  It could push me out instead, but there isn't always an open cell beside it.
+
 ## Rules that must always hold
 1. A cell goes soft when the sound's quickest route reaches it, and stays soft for a fixed number of
    ticks.
@@ -17,6 +23,8 @@
 10. A ghost appears only in the school that it ran in.
 11. Watching never counts as my escape, and saves nothing.
 12. The same marks always get the same verdict and time. Plan files are only read.
+13. A door never opens by itself, and never swings shut sooner than 3 seconds after I last opened it.
+14. A door that swings shut treats the sound just as if I'd shut it myself at that moment.
 
 ## Other rules that a player would notice
 - A tick is 50 ms. Times are counted in ticks, so a slow terminal slows the game and costs no time.
@@ -24,6 +32,11 @@
   pause.
 - The player works the doors, and only across open air. Opening one lets out at once the sound that
   it was holding.
+- A door that I open swings shut 60 ticks later, unless I'm in its way. Each opening starts a new
+  count for that door. One that's drawn open has no count until I've shut it and opened it again.
+- A door swings shut at the end of its tick, so sound that gets to it on that very tick is through,
+  and I'm in the doorway if I do.
+- A door that swings shut just under my feet is a landing like any other.
 - Sound softens the walls and floors that it touches, and stops there. Grilles let it through.
 - Whoever is in the air inside a ring drifts the way that it's going, at its speed, on top of their
   own.
@@ -54,6 +67,7 @@
 - A plan file that's a folder, a named pipe or a device is refused without being read.
 - While I watch, only P ends a pause. The pupil then waits at the gate until R, Esc or Q.
 - A saved trail is believed, and an old best is kept even if the physics have changed since.
+  So a ghost from before the springs may run through a door that's now shut.
 - A ghost file that can't be opened is reported and never overwritten, and the game can still be
   played. If a best escape still can't be saved at the end, the program says why and exits with 1.
 - A ghosts.json that's a folder, a named pipe or a device counts as one that can't be opened.
