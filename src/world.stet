@@ -9,6 +9,9 @@ part proofs/world
 
 pub const stroke_ticks = 80
 
+// How long a door stays open, once it has been opened.
+const spring_ticks = 60
+
 // What a cell is like to touch. Either kind of jelly is a trampoline from above, and only a wall
 // can be squeezed into.
 pub type Stuff = open | hard | jelly_wall | jelly_floor
@@ -16,12 +19,17 @@ pub type Stuff = open | hard | jelly_wall | jelly_floor
 pub type World {
   pub readonly school: Frozen<School>,
   pub readonly open_doors: Set<Door>,
+  pub readonly opened_at: Map<Door, Size>,  // has each open door that isn't propped
   pub readonly now: Size,
   pub readonly rings: List<Ring>,  // the oldest first
   // the doors that were open at each tick, from 0
   pub readonly door_log: ProofOnly<List<Set<Door>>>,
 }
   claim @door_log.size == @now + 1
+
+  // Only an open door has a count running, and only one that's drawn open can do without.
+  claim every door, opened in @opened_at { @open_doors.has(door) and opened <= @now }
+  claim every door in @open_doors { @opened_at.has(door) or @school.doors_left_open.has(door) }
 
   // Each ring is one of the bell's strokes, and each stroke so far has its ring, unless it's spent.
   claim are_strokes(@rings, @school, @door_log, @now)
@@ -57,22 +65,25 @@ spec fn has_every_stroke(
 
 pub fn World.new(school: Frozen<School>) -> World {
   claim identical(result.school, school) and result.now == 0
-  claim identical(result.open_doors, school.doors_left_open)
+  claim identical(result.open_doors, school.doors_left_open) and result.opened_at.is_empty()
 
   first = Ring.strike(school)
   proof ring.new_ring_is_stroke(first, school, [school.doors_left_open], 0)
   World {
     school,
     open_doors: school.doors_left_open,
+    opened_at: Map(),
     now: 0,
     rings: [first],
     door_log: proof_only([school.doors_left_open]),
   }
 }
 
+// Moves the sound on. The doors are left to `spring_shut`, since someone may be in their way.
 pub fn World.tick(edit self) {
   claim @now == old @now + 1
   claim identical(@school, old @school) and identical(@open_doors, old @open_doors)
+  claim identical(@opened_at, old @opened_at)
   claim identical(@door_log, old @door_log + [@open_doors])
 
   @now += 1
@@ -95,10 +106,29 @@ pub fn World.swing(edit self, door: Door) {
     @open_doors.has(other) == ((old @open_doors).has(other) != (other == door))
   }
 
-  // It takes no time, and leaves the sound alone.
-  claim identical(self, World { ..old self, open_doors: @open_doors })
+  // Opening it starts its count afresh, and shutting it ends that. Other counts run on.
+  claim @opened_at.get(door) == if @open_doors.has(door) { some(@now) } else { none }
+  claim every other: Door {
+    other == door or @opened_at.get(other) == (old @opened_at).get(other)
+  }
 
-  if @open_doors.has(door) { _ = @open_doors.swap_remove(door) } else { @open_doors.add(door) }
+  // It takes no time, and leaves the sound alone.
+  claim identical(self, World { ..old self, open_doors: @open_doors, opened_at: @opened_at })
+
+  if @open_doors.has(door) {
+    _ = @open_doors.swap_remove(door)
+    _ = @opened_at.swap_remove(door)
+  } else {
+    @open_doors.add(door)
+    @opened_at[door] = @now
+  }
+}
+
+// Shuts each door whose time is up, apart from one that's being held.
+pub fn World.spring_shut(edit self, held: Door?) {
+  for door, opened in copy @opened_at {
+    if @now - opened >= spring_ticks and held != door { @swing(door) }
+  }
 }
 
 // The sound in a cell, and how many ticks ago it arrived.

@@ -39,6 +39,31 @@ test "a door swings by itself, whichever others are open" (swings: List<DoorNumb
   }
 }
 
+fn World.wait(edit self, ticks: Int, held: Door? = none) {
+  for _ in 0..ticks {
+    @tick()
+    @spring_shut(held)
+  }
+}
+
+test "doors that are opened together spring shut together, and a propped one stays open" {
+  var world = world_of("B@DDd")
+  for door in [Door(1), 2] { world.swing(door) }
+  world.wait(59)
+  expect world.open_doors == Set.of([1, 2, 3])
+  world.wait(1)
+  expect world.open_doors == Set.of([3])
+}
+
+test "a door that's held shuts as soon as it's let go, and doesn't keep another open" {
+  var world = world_of("B@DD")
+  for door in [Door(1), 2] { world.swing(door) }
+  world.wait(100, held: 1)
+  expect world.open_doors == Set.of([1])
+  world.wait(1)
+  expect world.open_doors.is_empty()
+}
+
 test "strokes that doors have held up all get through, one after another" {
   var world = world_of("BD.D.D@#")
   for now in 0..600 {
@@ -52,17 +77,35 @@ test "strokes that doors have held up all get through, one after another" {
 // The door is worked just before this tick.
 data Swing { door: Door, tick: Int }
 
+// Whether the sound finds a door open at a tick. A spring is a press of D, 60 ticks after the one
+// that opened the door.
+fn is_plainly_open(
+  school: School,
+  door: Door,
+  swings: [Swing],
+  has_springs: Bool,
+  now: Int,
+) -> Bool {
+  var is_open = school.doors_left_open.has(door), shuts_at: Int? = none
+  for tick in swings.filter(swing => swing.door == door).map(swing => swing.tick).sorted() {
+    if tick > now { break }
+    is_open = not is_open or (shuts_at is some(due) and due <= tick)
+    shuts_at = if has_springs { tick + 60 } else { none }
+  }
+
+  is_open and not (shuts_at is some(due) and due <= now)
+}
+
 // Runs a school for some ticks, and compares each cell at each tick with what the plain search says
-// of all the strokes so far.
-fn expect_plain_sound(plan: Str, swings: [Swing], ticks: Int) {
+// of all the strokes so far. Without springs, doors stay open for as long as if they were held.
+fn expect_plain_sound(plan: Str, swings: [Swing], has_springs: Bool, ticks: Int) {
   var world = world_of(plan)
   school = copy world.school
   marks = plan.lines().map(line => line.char_list())
   strokes = List.filled_by(ticks / 80 + 1, stroke => {
     plain_sound.arrivals(marks, 80 * stroke, (x, y, now) => {
       some(:door(door)) = school.tile(Spot { x, y }) else panic("it isn't a door")
-      times_worked = swings.count(swing => swing.door == door and swing.tick <= now)
-      school.doors_left_open.has(door) == (times_worked % 2 == 0)
+      is_plainly_open(school, door, swings, has_springs, now)
     })
   })
 
@@ -76,6 +119,7 @@ fn expect_plain_sound(plan: Str, swings: [Swing], ticks: Int) {
     }
 
     world.tick()
+    if has_springs { world.spring_shut(none) }
     for y, row in arrivals {
       for x, times in row {
         latest = times.last_where(arrived => arrived <= now < arrived + 24)
@@ -95,7 +139,9 @@ test "every stroke softens cells as a plain search says, whichever doors are wor
   var marks = cells.map(row => row.map(mark => "..DDDd#:".char_list()[mark]))
   (marks[0][0], marks[1][7]) = ('B', '@')
   plan = marks.map(row => row.map(mark => "{mark}").join("")).join("\n")
-  expect_plain_sound(plan, swings.map(((door, tick)) => Swing { door, tick }), 400)
+  for has_springs in [false, true] {
+    expect_plain_sound(plan, swings.map(((door, tick)) => Swing { door, tick }), has_springs, 400)
+  }
 }
 
 const plans = embed "plans/"
@@ -104,6 +150,7 @@ const plans = embed "plans/"
 test "strokes reach the far ends of the real schools, whether or not doors are worked" {
   set_time_limit(120s)
   plan = plans[each(0..plans.size)].1.utf8() else panic("a plan isn't text")
-  swings = List.filled_by(each(0, 16), n => Swing { door: n % 4 + 1, tick: 50 * n + 30 })
-  expect_plain_sound(plan.trim_end(), swings, 820)
+  (count, has_springs) = each((Size(0), true), (16, true), (16, false))
+  swings = List.filled_by(count, n => Swing { door: n % 4 + 1, tick: 50 * n + 30 })
+  expect_plain_sound(plan.trim_end(), swings, has_springs, 820)
 }
