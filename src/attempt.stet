@@ -27,28 +27,55 @@ pub fn Attempt.new(school: Frozen<School>) -> Attempt {
 
 pub fn Attempt.has_escaped(self) -> Bool { @world.school.tile(@pupil.at) == :gate }
 
+// Whether the pupil is in a doorway, or in a wall that would put them back there.
+pub spec fn is_in_way(attempt: Attempt, door: Door) -> Bool {
+  (school, pupil) = (attempt.world.school, attempt.pupil)
+  school.tile(pupil.at) == :door(door)
+    or (pupil.entered_from is some(side) and school.tile(side) == :door(door))
+}
+
+// Whether a cell was hard when the pupil took their step from one tick to the next. The rings had
+// moved on by then, and no door had swung shut.
+spec fn was_hard(before: World, after: World, spot: Spot) -> Bool {
+  not before.is_open(spot) and after.touch(spot) is none
+}
+
 pub fn Attempt.tick(edit self, controls: Controls) {
   require not @has_escaped()
 
   claim @trail == old @trail + [@pupil.at]
   claim identical(@world.school, old @world.school)
-  claim identical(@world.door_log, old @world.door_log + [@world.open_doors])
+  claim identical(@world.door_log, old @world.door_log + [old @world.open_doors])
+
+  // No door opens. One shuts if and only if it was opened 60 ticks ago or more, and the pupil is
+  // out of its way. The others' counts run on.
+  claim every door: Door {
+    opened = (old @world.opened_at).get(door)
+    shuts = opened is some(then) and @world.now >= then + 60 and not is_in_way(self, door)
+    @world.open_doors.has(door) == ((old @world.open_doors).has(door) and not shuts)
+      and @world.opened_at.get(door) == if shuts { none } else { opened }
+  }
 
   // Being caught costs nothing but time: the run goes on, from the side that the pupil came in by.
-  claim identical(@world.open_doors, old @world.open_doors)
-  claim if @world.stuff(old @pupil.at) == :hard { some(@pupil.at) == old @pupil.entered_from }
+  claim if was_hard(old @world, @world, old @pupil.at) {
+    some(@pupil.at) == old @pupil.entered_from
+  }
 
   // Otherwise they go no further than the next cell, so they can't skip over anything.
-  claim if @world.stuff(old @pupil.at) != :hard {
+  claim if not was_hard(old @world, @world, old @pupil.at) {
     -1 <= @pupil.at.x - old @pupil.at.x <= 1
       and -1 <= @pupil.at.y - old @pupil.at.y <= 1
-      and @world.stuff(Spot { x: @pupil.at.x, y: old @pupil.at.y }) != :hard
+      and not was_hard(old @world, @world, Spot { x: @pupil.at.x, y: old @pupil.at.y })
   }
 
   // In a wall, the cell to go back to is the last open one.
   claim if not @world.is_open(@pupil.at) {
     @pupil.entered_from
-      == if @world.is_open(old @pupil.at) { some(old @pupil.at) } else { old @pupil.entered_from }
+      == if (old @world).is_open(old @pupil.at) {
+        some(old @pupil.at)
+      } else {
+        old @pupil.entered_from
+      }
   }
 
   // The pupil takes just one step, by these controls, once the rings have moved on.
@@ -61,6 +88,16 @@ pub fn Attempt.tick(edit self, controls: Controls) {
   if @pupil.is_caught(@world) { @caught_at = @world.now }
   @pupil.step(@world, controls)
   @trail.push(@pupil.at)
+  @world.spring_shut(held: @door_held())
+}
+
+// A door waits rather than shut on the pupil, or on the cell that they'd be put back to.
+fn Attempt.door_held(self) -> Door? {
+  if @world.school.tile(@pupil.entered_from else @pupil.at) is some(:door(door)) {
+    door
+  } else {
+    none
+  }
 }
 
 // Whether this door is in column x of the pupil's row, within three cells, with only air between.

@@ -89,8 +89,14 @@ test "each of the four times to beat is real, and within a second of one that's 
   expect level.to_beat.is_real(level.plan.school) and level.to_beat.ticks <= known + 20
 }
 
-// Waits for the rings to settle, and returns the controls that take this very attempt to the gate.
+// Waits for the doors to swing shut and the rings to settle, and returns the controls that take
+// this very attempt to the gate.
 fn wait_for_way_out(edit attempt: Attempt) -> List<Controls> {
+  while not attempt.world.opened_at.is_empty() and not attempt.has_escaped() {
+    is_in_doorway = attempt.world.school.tile(attempt.pupil.at) is some(:door(_))
+    attempt.tick(Controls { heading: Int(is_in_doorway) })
+  }
+
   worlds = routes.settled_worlds(attempt.world)
   attempt.follow(List.filled(worlds[0].now - attempt.world.now, Controls {}))
   if attempt.has_escaped() { return [] }
