@@ -88,7 +88,11 @@ pub fn Attempt.tick(edit self, controls: Controls) {
   if @pupil.is_caught(@world) { @caught_at = @world.now }
   @pupil.step(@world, controls)
   @trail.push(@pupil.at)
+
+  // A door may shut just under the feet of someone who's falling.
+  is_in_air = @pupil.entered_from is none and not @pupil.is_standing(@world)
   @world.spring_shut(held: @door_held())
+  if is_in_air { @pupil.land(@world) }
 }
 
 // A door waits rather than shut on the pupil, or on the cell that they'd be put back to.

@@ -100,6 +100,23 @@ test "a door waits while the pupil is in a wall that would put them back in its 
   expect attempt.caught_at == 120 and attempt.pupil.at.x == 3 and attempt.is_open(1)
 }
 
+// The pupil opens the door, hops over it to a ledge, and runs back off that at tick 60. The sound
+// makes the door jelly by then, unless a wall stops it.
+test "a door that swings shut just under the pupil's feet is a landing" {
+  (mark, rise) = each((".", 15), ("#", 0))
+  air = "............"
+  var attempt = attempt_at("{air}{mark}.....\n{air}{mark}.....\nB{air[1..]}{mark}@D=..")
+  attempt.swing_door()
+  attempt.tick(Controls { jumps: true })
+  attempt.go_on(Controls {}, until: 3)
+  attempt.go_on(run, until: 7)
+  attempt.go_on(Controls {}, until: 59)
+  expect attempt.pupil.at == Spot { x: 15, y: 1 } and attempt.is_open(1)
+
+  attempt.tick(Controls { heading: -1 })
+  expect attempt.pupil.at == Spot { x: 14, y: 1 } and attempt.pupil.rise == rise
+}
+
 type Mark = Int where 0 <= it < 8
 type Ticks = Int where 1 <= it <= 30
 data Move { controls: Controls, swings: Bool, ticks: Ticks }

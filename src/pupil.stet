@@ -245,6 +245,18 @@ fn Pupil.fly(edit self, world: any Surroundings, climb: Speed) {
     (@height, @rise) = (height.clamp(0, cell - 1), 0)
   }
 
+  @land(world)
+}
+
+// Ends a flight, if it has brought the pupil to the top of something solid.
+pub fn Pupil.land(edit self, world: any Surroundings) {
+  claim identical(self, Pupil { ..old self, rise: @rise, footing: @footing })
+  claim if world.is_open(@at) and (old self).is_standing(world) {
+    @rise == if is_on_jelly(self, world) { 15 } else { 0 }
+  }
+
+  claim (old self).is_standing(world) or identical(self, old self)
+
   if @is_standing(world) {
     (@rise, @footing) = (if @is_over_jelly(world) { bounce_speed } else { 0 }, 0)
   }
