@@ -3,7 +3,7 @@ import server/scenarios { CommandResult, HostProcess, read_file, run_command, wr
 import ./games { press, quit, screen, start_game }
 import ./levels { BuiltIn }
 import ./main
-import ./samples { pit, shed, shed_with_wall }
+import ./samples { pit, porch, shed, shed_with_wall }
 
 with scenarios
 
@@ -80,6 +80,30 @@ test "a ghost from an earlier version stays with its marks, and not with its nam
     lines = menu(start_game("copy.txt"))
     expect lines[0] == "> The Infants best 7.05s to beat 7.05s ★"
     expect lines[4] == "copy best 7.05s to beat 7.05s ★"
+  })
+}
+
+// It opened the door at the start, and ran at 3.00s.
+test "a best from before the springs is kept, and its ghost still runs through the door" {
+  with_shed(() => {
+    columns = List.filled(61, 2) + [2, 3, 3, 4, 4, 4, 5, 5, 6, 6, 6, 7, 7, 8, 8, 8, 9]
+    trail = columns.map(x => `{"x":` + "{x}" + `,"y":1}`).join(",")
+    saved = `{"by_level":{"B...#.....\n..@.D....G\n==========":{"trail":[` + trail + "]}}}"
+    write_file(ghost_path, saved)
+    write_file("porch.txt", porch)
+    game = start_game("porch.txt")
+    expect menu(game).map(line => line.cut_text("to beat ").1 else "")
+      == ["7.05s", "12.05s", "21.00s", "14.45s", "1.65s"]
+    expect menu(game)[4].starts_with("porch best 3.85s")
+
+    press(game, "{up}\rd", 3025ms)
+    press(game, right, 800ms)
+    expect screen(game).contains("time   3.80s") and screen(game).contains("°°╫╫")
+    scenarios.wait(50ms)
+    expect screen(game).contains("°°") and not screen(game).contains("╫╫")
+    scenarios.wait(3s)
+    expect screen(game).contains("Out in 5.75s, 1.90s off your best.")
+    expect quit(game) == 0 and read_file(ghost_path) == saved
   })
 }
 

@@ -1,7 +1,10 @@
 // A Session runs the view with no terminal.
 import ./attempt { Attempt }
 import ./ghosts { Ghosts }
+import ./grid { Spot }
 import ./levels { BuiltIn }
+import ./plan { Plan }
+import ./samples { porch }
 
 const right = "\x1b[C"
 const left = "\x1b[D"
@@ -301,4 +304,116 @@ test "R turns watching into a run of my own, in which W does nothing" {
   expect screen.contains(BuiltIn.infants.hint) and screen.contains(" 0.00s")
   expect not player.type_keys("{right}w", ticks: 5).contains("watching")
   expect player.attempt().pupil.at.x == BuiltIn.infants.plan().school.start.x + 2
+}
+
+// A player who has opened a school of their own.
+fn Player.at(plan: Str) -> Player {
+  var player = Player { ..Player.new(), app: App.new([Level.own("mine", Plan.new(plan.lines()))]) }
+  _ = player.type_keys("{up}\r")
+  player
+}
+
+// Types the keys, and returns the screen when the clock shows this tick.
+fn Player.type_until(edit self, keys: Str, tick: Int) -> Text {
+  @type_keys(keys, ticks: tick - @attempt().world.now)
+}
+
+fn shows_open_door(screen: Str) -> Bool { screen.contains("D shuts the door.") }
+fn shows_shut_door(screen: Str) -> Bool { screen.contains("D opens the door.") }
+
+// Types the keys, and returns the next two times at which the floor under the porch's gate softens.
+fn Player.last_floor_softens(edit self, keys: Str) -> List<Text> {
+  var times = List<Text>()
+  _ = @type_keys(keys)
+  while times.size < 2 {
+    _ = @type_keys("", ticks: 1)
+    world = @attempt().world
+    if world.touch(Spot { x: 9, y: 2 })?.ticks_ago == 0 { times.push(seconds(world.now)) }
+  }
+
+  times
+}
+
+test "a door swings shut 3 seconds after it's opened, and holds the next ring" {
+  var player = Player.at(porch)
+  open = player.type_until("d", 59)
+  expect ["time   2.95s", "┆┆"].all(words => open.contains(words)) and shows_open_door(open)
+  shut = player.type_until("", 60)
+  expect ["time   3.00s", "▐▌"].all(words => shut.contains(words)) and shows_shut_door(shut)
+
+  player = Player.at(porch)
+  expect player.last_floor_softens("d") == ["2.00s", "8.00s"]
+}
+
+test "a door that has swung shut has to be squeezed through, or opened again" {
+  (first_wait, keys, second_wait, time) =
+    each((20, "", 20, "1.85s"), (60, "", 60, "5.75s"), (60, "d", 64, "4.05s"))
+  var player = Player.at(porch)
+  _ = player.type_until("d", first_wait)
+  _ = player.type_until(keys, second_wait)
+  expect player.type_until(right, 120).contains("Out in {time}")
+}
+
+test "opening a door again gives it a whole new 3 seconds, even if it was propped" {
+  (plan, first_key) = each((Text(porch), "d"), (porch.replace("D", "d"), down))
+  var player = Player.at(plan)
+  _ = player.type_until(first_key, 20)
+  _ = player.type_until("d", 40)
+  expect shows_open_door(player.type_until("d", 60)) and shows_open_door(player.type_until("", 99))
+  expect shows_shut_door(player.type_until("", 100))
+}
+
+test "a door that I shut first stays shut" {
+  var player = Player.at(porch)
+  _ = player.type_until("d", 20)
+  expect shows_shut_door(player.type_keys("d"))
+  for now in 21..=200 { expect shows_shut_door(player.type_until("", now)) }
+}
+
+test "a ring gets through a door if it's there by the tick that the door swings shut" {
+  (opened, times) = each((37, ["3.00s", "8.00s"]), (38, ["3.05s", "6.00s"]))
+  var player = Player.at(porch)
+  _ = player.type_until(down, opened)
+  expect player.last_floor_softens("d") == times.map(time => Text(time))
+}
+
+test "a door that's drawn open is propped, and R props it again" {
+  var player = Player.at(porch.replace("D", "d"))
+  expect shows_open_door(player.type_until(down, 200))
+
+  // R comes while the count is running, or after the door has swung shut.
+  _ = player.type_until("r{down}", 20)
+  _ = player.type_until("d", 40)
+  _ = player.type_until("d", each(50, 100))
+  expect shows_open_door(player.type_keys("r{down}"))
+  expect shows_open_door(player.type_until("", 200))
+}
+
+test "a pause stops a door's count" {
+  var player = Player.at(porch)
+  _ = player.type_until("d", 40)
+  expect player.type_keys("p", ticks: 100).contains("time   2.00s")
+  expect player.attempt().world.open_doors.has(1)
+  expect shows_open_door(player.type_until("p", 59)) and shows_shut_door(player.type_until("", 60))
+}
+
+test "each door counts its own 3 seconds, however far off I am" {
+  var player = Player.at("B.#.........#..\n..D.@.......D.G\n===============")
+  for (keys, tick) in [("d", 4), (right, 20), (down, 24), ("d", 25)] {
+    _ = player.type_until(keys, tick)
+  }
+
+  expect player.attempt().pupil.at.x == 10
+  for now in 26..100 {
+    _ = player.type_until("", now)
+    doors = player.attempt().world.open_doors
+    expect doors.has(1) == (now < 60) and doors.has(2) == (now < 84)
+  }
+}
+
+test "a door in one of the four swings shut too" {
+  var player = Player.new()
+  _ = player.type_keys("{down}{down}\r{right}", ticks: 5)
+  expect shows_open_door(player.type_until("{down}d", 64))
+  expect shows_shut_door(player.type_until("", 65))
 }
