@@ -1,6 +1,6 @@
 // The game as a whole: the menu, the run that's on, and what each command does. This module knows
 // nothing about the screen or the clock.
-import ./attempt { Attempt }
+import ./attempt { Attempt, have_doors_sprung }
 import ./escape { Escape }
 import ./ghosts { Ghost, Ghosts, best_of, is_merge, keeps_bests }
 import ./grid { Unit }
@@ -131,6 +131,24 @@ pub fn App.obey(edit self, command: Command) {
       }
   }
 
+  // A door's count begins when a key opens it, and no key changes it while the door stays open. A
+  // new run has its doors as they're drawn, and no count running.
+  claim if @play is some(play) {
+    world = play.attempt.world
+    if old @play is some(was) and not ends_run(command, was) {
+      every door in world.open_doors {
+        world.opened_at.get(door)
+          == if was.attempt.world.open_doors.has(door) {
+            was.attempt.world.opened_at.get(door)
+          } else {
+            some(world.now)
+          }
+      }
+    } else {
+      identical(world.open_doors, world.school.doors_left_open) and world.opened_at.is_empty()
+    }
+  }
+
   // Esc goes to the menu, and R starts the same level again.
   claim if old @play is not none and command is :back | :restart {
     (@play is none) == (command == :back) and @chosen == old @chosen
@@ -213,6 +231,15 @@ pub fn App.tick(edit self) {
   claim if old @play is some(was) {
     due = controls_due(was, @level().to_beat)
     @play?.controls == Controls { ..due, jumps: due.jumps and was.phase != :running }
+  }
+
+  // Doors swing shut by the run's clock, so nothing happens to them while that's stopped.
+  claim if old @play is some(was) and @play is some(play) {
+    if was.phase == :running {
+      have_doors_sprung(was.attempt, play.attempt)
+    } else {
+      identical(play.attempt, was.attempt)
+    }
   }
 
   // A tick neither starts the clock nor pauses it.

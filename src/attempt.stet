@@ -28,10 +28,21 @@ pub fn Attempt.new(school: Frozen<School>) -> Attempt {
 pub fn Attempt.has_escaped(self) -> Bool { @world.school.tile(@pupil.at) == :gate }
 
 // Whether the pupil is in a doorway, or in a wall that would put them back there.
-pub spec fn is_in_way(attempt: Attempt, door: Door) -> Bool {
+spec fn is_in_way(attempt: Attempt, door: Door) -> Bool {
   (school, pupil) = (attempt.world.school, attempt.pupil)
   school.tile(pupil.at) == :door(door)
     or (pupil.entered_from is some(side) and school.tile(side) == :door(door))
+}
+
+// What a tick does to the doors. None opens. One shuts if and only if it was opened 60 ticks ago or
+// more, and the pupil is out of its way. The others' counts run on.
+pub spec fn have_doors_sprung(before: Attempt, after: Attempt) -> Bool {
+  every door: Door {
+    opened = before.world.opened_at.get(door)
+    shuts = opened is some(then) and after.world.now >= then + 60 and not is_in_way(after, door)
+    after.world.open_doors.has(door) == (before.world.open_doors.has(door) and not shuts)
+      and after.world.opened_at.get(door) == if shuts { none } else { opened }
+  }
 }
 
 // Whether a cell was hard when the pupil took their step from one tick to the next. The rings had
@@ -47,13 +58,13 @@ pub fn Attempt.tick(edit self, controls: Controls) {
   claim identical(@world.school, old @world.school)
   claim identical(@world.door_log, old @world.door_log + [old @world.open_doors])
 
-  // No door opens. One shuts if and only if it was opened 60 ticks ago or more, and the pupil is
-  // out of its way. The others' counts run on.
-  claim every door: Door {
-    opened = (old @world.opened_at).get(door)
-    shuts = opened is some(then) and @world.now >= then + 60 and not is_in_way(self, door)
-    @world.open_doors.has(door) == ((old @world.open_doors).has(door) and not shuts)
-      and @world.opened_at.get(door) == if shuts { none } else { opened }
+  claim have_doors_sprung(old self, self)
+
+  // So a door that swings shut has been open to the sound for all of the last 60 ticks.
+  claim every door in old @world.open_doors {
+    @world.open_doors.has(door)
+      or (@world.now >= 60
+        and every tick in @world.now - 59..=@world.now { @world.door_log[tick].has(door) })
   }
 
   // Being caught costs nothing but time: the run goes on, from the side that the pupil came in by.
@@ -76,6 +87,12 @@ pub fn Attempt.tick(edit self, controls: Controls) {
       } else {
         old @pupil.entered_from
       }
+  }
+
+  // A door that shuts just under their feet ends their fall, and they stay on it only if it's hard.
+  claim if @pupil.entered_from is none and @pupil.is_standing(@world) {
+    below = @pupil.at.step(:down)
+    not (old @world).is_open(below) or (@world.stuff(below) == :hard and @pupil.rise == 0)
   }
 
   // The pupil takes just one step, by these controls, once the rings have moved on.

@@ -31,6 +31,11 @@ pub type World {
   claim every door, opened in @opened_at { @open_doors.has(door) and opened <= @now }
   claim every door in @open_doors { @opened_at.has(door) or @school.doors_left_open.has(door) }
 
+  // A door has been open at every tick since its count began.
+  claim every door, opened in @opened_at {
+    every tick in opened + 1..@door_log.size { @door_log[tick].has(door) }
+  }
+
   // Each ring is one of the bell's strokes, and each stroke so far has its ring, unless it's spent.
   claim are_strokes(@rings, @school, @door_log, @now)
   claim has_every_stroke(@rings, @school, @door_log, @now, @now)
@@ -126,9 +131,22 @@ pub fn World.swing(edit self, door: Door) {
 
 // Shuts each door whose time is up, apart from one that's being held.
 pub fn World.spring_shut(edit self, held: Door?) {
-  for door, opened in copy @opened_at {
-    if @now - opened >= spring_ticks and held != door { @swing(door) }
+  claim every door: Door {
+    opened = (old @opened_at).get(door)
+    shuts = opened is some(then) and @now >= then + 60 and held != door
+    @open_doors.has(door) == ((old @open_doors).has(door) and not shuts)
+      and @opened_at.get(door) == if shuts { none } else { opened }
   }
+
+  // Like shutting a door by hand, it takes no time, and leaves the sound alone.
+  claim identical(self, World { ..old self, open_doors: @open_doors, opened_at: @opened_at })
+
+  @open_doors.retain(door => {
+    opened = @opened_at.get(door) else return true
+    @now - opened < spring_ticks or held == door
+  })
+
+  @opened_at.retain((door, _) => @open_doors.has(door))
 }
 
 // The sound in a cell, and how many ticks ago it arrived.
