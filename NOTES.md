@@ -23,7 +23,8 @@
 10. A ghost appears only in the school that it ran in.
 11. Watching never counts as my escape, and saves nothing.
 12. The same marks always get the same verdict and time. Plan files are only read.
-13. A door never opens by itself, and never swings shut sooner than 3 seconds after I last opened it.
+13. A door never opens by itself, and never swings shut sooner than 3 seconds after I last opened
+    it.
 14. A door that swings shut treats the sound just as if I'd shut it myself at that moment.
 
 ## Other rules that a player would notice

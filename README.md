@@ -25,6 +25,9 @@ The bell strikes every 4 seconds, and whatever a ring reaches is jelly for 1.2 s
 - **Walls** go pink. Run into one to squeeze through. If it sets first, you're put back.
 - **Rings** carry you along while you're in the air. You can also outrun them.
 - **Shut doors** hold the sound for 2 seconds. Walls and floors stop it, and grilles (`≡≡`) don't.
+- **Doors are on springs.** One that you open swings shut 3 seconds later by the run's clock,
+  however far off you are, and D opens it again for another 3. It waits while you're in its doorway,
+  or in a wall that you went into from there. A door that starts open is propped until you shut it.
 
 A school's **time to beat** is the quickest escape that the game's search found, pressing one key
 every 4 ticks (0.2 seconds) and working no door. The menu has a ★ where your best equals or beats
@@ -57,7 +60,7 @@ and empty last lines are fine. Beyond its edges everything is hard, and never tu
 | `#` | Wall. Sound only softens the layer that it touches, so `##` needs a ring on each side. |
 | `:` | Grille, a wall that lets the sound through. |
 | `=` | Floor. |
-| `D` `d` | A shut door, an open door. Marks above one another are one door, and must agree. |
+| `D` `d` | A shut door, a door that's propped open. Marks above one another are one door, and must agree. |
 | `B` `@` | The bell and the start. There's one of each. |
 | `G` | A gate. There's at least one. |
 
@@ -101,13 +104,24 @@ If you do get stuck, R starts again.
 - A door is worked only along your row, within three cells, with nothing but air between. If you're
   in open air and there's such a door, one is in reach. That it's the nearer of two is only tested.
 
+**Springs**
+
+- A door never opens by itself. It swings shut at the first tick that's 60 or more after you last
+  opened it, at which you're neither in its doorway nor in a wall that would put you back there.
+- One that's drawn open has no count until you've shut it and opened it again. A pause stops every
+  count, and a new run has its doors as they're drawn, with none running.
+- A door swings shut once that tick's sound has moved, and leaves the rings as they were, just as
+  when you shut it. So all of the above about sound holds with the springs.
+- A door that shuts just under your feet ends your fall, and you stay on it only if it's hard. That
+  a jelly one gives you a full bounce is only tested.
+
 **Moving**
 
 - Walls, grilles, floors, shut doors and everything outside the school are solid. You're never
   inside anything hard, in a floor or outside the school. Unless you're being put back, you move at
   most a cell across and then a cell up or down in a tick, through nothing hard.
 - A wall that hardens round you puts you back in the last open cell that you were in. The run goes
-  on, and no door changes.
+  on, and no door changes unless it's due to swing shut.
 - In the air, a ring adds its own speed to yours, whichever way it's going, and of two rings it's
   the later stroke's. Diagonally that's rounded down, by a tenth. The proof leaves out a move that
   something solid blocks, or that takes you into a wall.
@@ -161,12 +175,13 @@ If you do get stuck, R starts again.
 - That a soft wall can be got through, how fast, and only by pushing.
 - That each of the four has a way out from every cell that you can stand on, at five key presses a
   second, with its doors left in every possible way. A second search, which only the tests have,
-  starts from the middle of a cell, once the rings have settled. Other starts, such as mid-air or
-  inside a wall, are only sampled, by random play. The same search finds no way out without the
-  jelly, however the doors are left.
+  starts from the middle of a cell, once the rings have settled and no door is due to swing shut.
+  Other starts, such as mid-air, inside a wall or holding a door open, are only sampled, by random
+  play. The same search finds no way out without the jelly, however the doors are left.
 - That a due save is made at once, and a failed one tried again at the end. That saving and loading
   use the same file, and cope with games that save at once and with a failing disk. That a damaged
   file does get set aside, and that its bytes outlast a power cut at any step.
+- That a best from before the springs is still loaded, and its ghost runs as it did.
 - The screens and keys, including that the ghost is drawn where you were at the same tick, and that
   you and the chosen school are always on the screen. Of that, only the arithmetic of the camera and
   of the menu's scrolling is proved. test/run.stet plays the built game to the gate, meets its
