@@ -95,6 +95,10 @@ If you do get stuck, R starts again.
 
 ## What's proved
 
+These rules are about the game's logic, and count time in ticks. The clock's speed of 20 ticks a
+second, which key is which and what the screen shows are only tested. The proofs assume that each
+school's plan can be read.
+
 **Sound,** in any school, and whenever the doors are worked. src/sound.stet says what a route is.
 
 - The bell strikes every 80 ticks. A solid cell is jelly if and only if some stroke's quickest route
@@ -106,14 +110,14 @@ If you do get stuck, R starts again.
 
 **Springs**
 
-- A door never opens by itself. It swings shut at the first tick that's 60 or more after you last
-  opened it, at which you're neither in its doorway nor in a wall that would put you back there.
+- A door never opens by itself. It swings shut 60 ticks after you last opened it. If you're then in
+  its doorway, or in a wall that would put you back there, it shuts as soon as you're clear.
 - One that's drawn open has no count until you've shut it and opened it again. A pause stops every
   count, and a new run has its doors as they're drawn, with none running.
 - A door swings shut once that tick's sound has moved, and leaves the rings as they were, just as
   when you shut it. So all of the above about sound holds with the springs.
-- A door that shuts just under your feet ends your fall, and you stay on it only if it's hard. That
-  a jelly one gives you a full bounce is only tested.
+- A door that shuts just under your feet stops your fall, and throws you up again if it's jelly. How
+  high, and that a hard one doesn't, are only tested.
 
 **Moving**
 
@@ -122,24 +126,27 @@ If you do get stuck, R starts again.
   most a cell across and then a cell up or down in a tick, through nothing hard.
 - A wall that hardens round you puts you back in the last open cell that you were in. The run goes
   on, and no door changes unless it's due to swing shut.
-- In the air, a ring adds its own speed to yours, whichever way it's going, and of two rings it's
-  the later stroke's. Diagonally that's rounded down, by a tenth. The proof leaves out a move that
-  something solid blocks, or that takes you into a wall.
+- In the air, a ring adds its own speed to yours, or nine tenths of it if it's going diagonally.
+  Where two rings overlap, the later one carries you. The proof leaves out a move that something
+  solid blocks, or that takes you into a wall.
 - A jump leaves jelly at the speed of a bounce, and hard ground at that of a plain jump. However you
   come down on something, jelly bounces you and anything else ends your fall. How high those speeds
   take you is only tested.
 
+Those last two rules are proved of a single step. That you keep your speed from one step to the next
+is only tested.
+
 **The clock and the keys**
 
 - Running, stopping, jumping and working a door each do their own job and no other, and the next
-  tick moves you by them. A run lasts until you turn or stop, and a jump is used once.
+  tick moves you by them. You keep running until you turn or stop, and a jump is used once.
 - In your own run, the clock waits for your first move. Only P pauses it, and only P or a move
   starts it again.
-- A run is given up only by R or Esc, or by Enter once you're out. R starts the same level again,
-  and Esc goes to the menu. Which key is which is only tested.
-- Watching begins only with W in the menu, and lasts until R or Esc. P pauses it and starts it
-  again, and no other key affects it. The pupil is moved by the keys of the time to beat, at most
-  one in any 4 ticks. Watching changes no ghost, and makes no save due.
+- Short of quitting, you leave a run only by R or Esc, or by Enter once you're out. R starts the
+  same school again, and Esc goes to the menu.
+- Watching begins only with W in the menu, and lasts until R, Esc or quitting. P pauses it and
+  starts it again, and no other key affects it. What you see is played by the keys of the time to
+  beat, at most one in any 4 ticks. Watching changes no ghost, and calls for no save.
 
 **Your own schools**
 
@@ -149,21 +156,19 @@ If you do get stuck, R starts again.
 
 **Ghosts**
 
-- Each tick of a run adds your position to its trail, and no key changes the trail, short of ending
-  the run. When you reach the gate yourself, that very trail becomes the level's ghost if and only
-  if it's the level's first or quickest. If it is, a save becomes due. No other level's ghost
-  changes.
-- Two levels share a best if and only if their plans have the same marks, and then they're the same
-  school. Getting the marks from a file, and that the four keep their old ghosts, are only tested.
-- A new run's rival is its level's best. No key, tick or save drops a best or replaces it with a
-  slower one, and no key or tick cancels a save that's due.
-- A save writes, for each level, the quicker of the file's ghost and the game's, or the file's if
-  they tie. Nothing else writes to a file. Loading gives the ghosts that the file holds, and doesn't
-  read what it finds to be a pipe or a device.
+- A run records where you are at each tick, and no key changes that record.
+- When you get out, that record becomes the school's ghost if and only if it's the first or the
+  quickest there. A save is then due. No other school's ghost changes.
+- Two schools share a best if and only if their plans have the same marks. Getting the marks from a
+  file, and that the four keep their old ghosts, are only tested.
+- A new run races its school's best. No key, tick or save drops a best or replaces it with a slower
+  one, and no key or tick cancels a save that's due.
+- A save writes, for each school, the quicker of the file's ghost and the game's, or the file's if
+  they tie. Nothing else writes to a file.
+- Loading gives the ghosts that the file holds, and doesn't read what it finds to be a pipe or a
+  device. That the game starts with those ghosts is only tested.
 - Only bytes that aren't ghosts are set aside. A save writes over them only after it has saved those
   very bytes as a new file, which replaces nothing. That file's name and folder are only tested.
-- The proofs about the game as a whole assume that each level's plan can be read, as it was when
-  the game started.
 
 ## What's only tested
 
@@ -171,7 +176,9 @@ If you do get stuck, R starts again.
   does.
 - The search and its verdicts. That the four are fair, and that their times to beat are the ones
   that it finds. test/plans.sh gives the built game the largest plans, and files that aren't plans.
-- Gravity, how early or late a jump can be pressed, and that reaching the gate is an escape.
+- Gravity, and how early or late a jump can be pressed.
+- That reaching the gate is an escape. That has a known bug: you can fall through the corner of a
+  gate that has open air below it, and not be out. REVIEWS.md has an example.
 - That a soft wall can be got through, how fast, and only by pushing.
 - That each of the four has a way out from every cell that you can stand on, at five key presses a
   second, with its doors left in every possible way. A second search, which only the tests have,
