@@ -43,6 +43,10 @@ test "a start in mid-air can have a way out that's gone once you've landed" {
 
 test "a place behind the gate doesn't matter" { expect fault_in("B@G.\n===.\n===.\n===.") is none }
 
+test "a shaft under the gate doesn't matter" {
+  expect check(school_of("B@..G\n====.\n====.\n====.")).ticks == 7
+}
+
 test "a plan that needs more work than is allowed is too intricate" {
   expect check(school_of(shed), work: 5000) fails Fault { problem: :too_intricate, at: none }
   expect check(school_of(shed), work: 50_000) == check(school_of(shed))

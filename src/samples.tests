@@ -11,3 +11,6 @@ pub const porch = "B...#.....\n..@.D....G\n==========\n"
 pub fn pit(depth: Int) -> Text {
   "..........\n..........\n.B.@.....G\n{"======.===\n".repeat(depth)}==========\n"
 }
+
+// The only way into its shaft is through the gate.
+pub const drop = "@.B...G\n===...G\n======.\n======.\n=======\n"

@@ -4,7 +4,7 @@ import ./ghosts { Ghosts }
 import ./grid { Spot }
 import ./levels { BuiltIn }
 import ./plan { Plan }
-import ./samples { porch }
+import ./samples { drop, porch }
 
 const right = "\x1b[C"
 const left = "\x1b[D"
@@ -416,4 +416,42 @@ test "a door in one of the four swings shut too" {
   _ = player.type_keys("{down}{down}\r{right}", ticks: 5)
   expect shows_open_door(player.type_until("{down}d", 64))
   expect shows_shut_door(player.type_until("", 65))
+}
+
+// Types each set of keys when the clock shows its tick.
+fn Player.type_at(edit self, presses: [(Str, Int)]) {
+  for (keys, tick) in presses {
+    _ = @type_until("", tick)
+    _ = @type_keys(keys)
+  }
+}
+
+test "falling across the corner of a gate is an escape, and I and my ghost end there" {
+  var player = Player.at(drop)
+  expect player.type_until(right, 40).contains("Out in 0.65s!")
+  gate = Spot { x: 6, y: 1 }
+  expect player.attempt().pupil.at == gate
+  expect player.app.ghosts.by_level.get(player.app.level().name)?.at(13) == gate
+}
+
+fn keys_into_top_of_gate(built_in: BuiltIn) -> List<(Str, Int)> {
+  match built_in {
+    :infants => [(right, 0), (up, 88), (up, 140), (left, 148), (right, 160)]
+    :gym => [(left, 0), (right, 96), (up, 132), (up, 180), (up, 212), (down, 244), (right, 252)]
+    :corridor => [(right, 0), (up, 192), (up, 356), (down, 416), (up, 432), (right, 436)]
+    :big_school => [(right, 0), (up, 60), (up, 156), (down, 300), (up, 340), (right, 344)]
+  }
+}
+
+test "rising across the top of the gate is an escape, in each of the four" {
+  (built_in, time) = each(
+    (BuiltIn.infants, "8.20s"),
+    (:gym, "12.75s"),
+    (:corridor, "21.85s"),
+    (:big_school, "17.25s"),
+  )
+  var player = Player.new()
+  _ = player.type_keys(down.repeat(Int(built_in)) + "\r")
+  player.type_at(keys_into_top_of_gate(built_in))
+  expect player.type_keys("", ticks: 30).contains("Out in {time}!")
 }
