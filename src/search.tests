@@ -1,3 +1,4 @@
+import ./grid { Way }
 import ./plan { Plan }
 
 data Found { escape: Escape?, places: List<(Int, Int)> }
@@ -38,4 +39,32 @@ test "in any school, an escape that it finds is real" (cells: [[Mark; 5]; 2]) {
   (marks[0][0], marks[0][1], marks[1][4]) = ('B', '@', 'G')
   lines = marks.map(row => row.map(mark => "{mark}").join(""))
   _ = search_all(lines.map(line => line[..]))
+}
+
+// The cells that are joined to the start, side by side or one above another, by neither gates nor
+// floors.
+fn cells_short_of_gates(lines: [Str]) -> List<(Int, Int)> {
+  school = Plan.new(lines).school
+  var found: List<Spot> = [school.start], done = 0
+  while done < found.size {
+    for way in [Way.left, :right, :up, :down] {
+      next = found[done].step(way)
+      if school.tile(next) is some(tile) and tile is not :gate | :floor { found.push_unique(next) }
+    }
+
+    done += 1
+  }
+
+  found.map(at => (at.x, at.y))
+}
+
+test "in any school, it gets to no place that's only reached through a gate" (
+  cells: [[Mark; 4]; 4],
+) {
+  var marks = cells.map(row => row.map(mark => "....==GG".char_list()[mark]))
+  (marks[0][0], marks[1][0], marks[1][2]) = ('B', '@', 'G')
+  rows = marks.map(row => row.map(mark => "{mark}").join(""))
+  lines = rows.map(row => row[..])
+  within_reach = cells_short_of_gates(lines)
+  expect search_all(lines).places.all(place => within_reach.has(place))
 }
