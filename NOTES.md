@@ -26,6 +26,7 @@
 13. A door never opens by itself, and never swings shut sooner than 3 seconds after I last opened
     it.
 14. A door that swings shut treats the sound just as if I'd shut it myself at that moment.
+15. I'm out on the first tick that I get into a gate, from whatever side.
 
 ## Other rules that a player would notice
 - A tick is 50 ms. Times are counted in ticks, so a slow terminal slows the game and costs no time.
@@ -49,6 +50,8 @@
 - A ring doesn't move someone who is standing, and doesn't carry anyone into a wall.
 - Where two rings overlap, the one from the later stroke carries you.
 - Getting to a ledge level with its top is a landing like any other.
+- In a tick I move across, and then up or down. I and my ghost end in the first gate cell that either
+  move gets to.
 - A jump counts up to 3 ticks after leaving a ledge, or before landing.
 - A door can't be worked from a doorway, or from inside a wall.
 - The player is always on the screen, if it has room for any of the school.
@@ -68,7 +71,7 @@
 - A plan file that's a folder, a named pipe or a device is refused without being read.
 - While I watch, only P ends a pause. The pupil then waits at the gate until R, Esc or Q.
 - A saved trail is believed, and an old best is kept even if the physics have changed since.
-  So a ghost from before the springs may run through a door that's now shut.
+  So an old ghost may run through a door that's now shut, or through a gate.
 - A ghost file that can't be opened is reported and never overwritten, and the game can still be
   played. If a best escape still can't be saved at the end, the program says why and exits with 1.
 - A ghosts.json that's a folder, a named pipe or a device counts as one that can't be opened.

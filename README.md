@@ -124,11 +124,12 @@ school's plan can be read.
 - Walls, grilles, floors, shut doors and everything outside the school are solid. You're never
   inside anything hard, in a floor or outside the school. Unless you're being put back, you move at
   most a cell across and then a cell up or down in a tick, through nothing hard.
+- If either of those moves takes you into a gate, you're out on that tick, and end in that cell.
 - A wall that hardens round you puts you back in the last open cell that you were in. The run goes
   on, and no door changes unless it's due to swing shut.
 - In the air, a ring adds its own speed to yours, or nine tenths of it if it's going diagonally.
   Where two rings overlap, the later one carries you. The proof leaves out a move that something
-  solid blocks, or that takes you into a wall.
+  solid blocks, or that takes you into a wall, and the rest of a tick once you're in a gate.
 - A jump leaves jelly at the speed of a bounce, and hard ground at that of a plain jump. However you
   come down on something, jelly bounces you and anything else ends your fall. How high those speeds
   take you is only tested.
@@ -177,8 +178,6 @@ is only tested.
 - The search and its verdicts. That the four are fair, and that their times to beat are the ones
   that it finds. test/plans.sh gives the built game the largest plans, and files that aren't plans.
 - Gravity, and how early or late a jump can be pressed.
-- That reaching the gate is an escape. That has a known bug: you can fall through the corner of a
-  gate that has open air below it, and not be out. REVIEWS.md has an example.
 - That a soft wall can be got through, how fast, and only by pushing.
 - That each of the four has a way out from every cell that you can stand on, at five key presses a
   second, with its doors left in every possible way. A second search, which only the tests have,
@@ -188,7 +187,7 @@ is only tested.
 - That a due save is made at once, and a failed one tried again at the end. That saving and loading
   use the same file, and cope with games that save at once and with a failing disk. That a damaged
   file does get set aside, and that its bytes outlast a power cut at any step.
-- That a best from before the springs is still loaded, and its ghost runs as it did.
+- That a best from an earlier version is still loaded, and its ghost runs as it did.
 - The screens and keys, including that the ghost is drawn where you were at the same tick, and that
   you and the chosen school are always on the screen. Of that, only the arithmetic of the camera and
   of the menu's scrolling is proved. test/run.stet plays the built game to the gate, meets its

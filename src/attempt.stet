@@ -81,10 +81,10 @@ pub fn Attempt.tick(edit self, controls: Controls) {
 
   // A step goes across, and then up or down. The first gate on that way is where the run ends.
   claim if @world.school.tile(Spot { x: @pupil.at.x, y: old @pupil.at.y }) == :gate {
-    @pupil.at.y == old @pupil.at.y
+    @has_escaped() and @pupil.at.y == old @pupil.at.y
+  } else {
+    @has_escaped() == (@world.school.tile(@pupil.at) == :gate)
   }
-
-  claim @has_escaped() == (@world.school.tile(@pupil.at) == :gate)
 
   // In a wall, the cell to go back to is the last open one.
   claim if not @world.is_open(@pupil.at) {

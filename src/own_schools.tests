@@ -107,6 +107,24 @@ test "a best from before the springs is kept, and its ghost still runs through t
   })
 }
 
+// It rose through the gate's top cell at 8.20s, and fell back in.
+test "a best whose ghost went through a gate is kept, and that ghost runs to its end" {
+  with_shed(() => {
+    spots = List.filled(164, (37, 7)) + List.filled(22, (38, 6)) + [(38, 7)]
+    trail = spots.map(((x, y)) => `{"x":` + "{x}" + `,"y":` + "{y}}").join(",")
+    saved = `{"by_level":{"infants":{"trail":[` + trail + "]}}}"
+    write_file(ghost_path, saved)
+    game = start_game()
+    expect menu(game)[0] == "> The Infants best 9.30s to beat 7.05s"
+
+    press(game, "\r{down}", 9325ms)
+    expect screen(game).contains("time   9.30s") and screen(game).contains("°°")
+    scenarios.wait(50ms)
+    expect not screen(game).contains("°°")
+    expect quit(game) == 0 and read_file(ghost_path) == saved
+  })
+}
+
 test "a school that isn't fair is refused" {
   (plan, fault) = each(
     (shed_with_wall("##"), "the search found no way out"),

@@ -116,6 +116,11 @@ spec fn is_open_at_height(x: Int, to_y: Int, world: any Surroundings) -> Bool {
   }
 }
 
+// Whether a step's move across left the pupil in a gate.
+spec fn has_crossed_gate(before: Pupil, after: Pupil, world: any Surroundings) -> Bool {
+  world.is_gate(Spot { x: after.at.x, y: before.at.y })
+}
+
 // Moves on by one tick.
 pub fn Pupil.step(edit self, world: any Surroundings, controls: Controls) {
   proved require has_room(self, world)
@@ -135,6 +140,9 @@ pub fn Pupil.step(edit self, world: any Surroundings, controls: Controls) {
       and world.stuff(Spot { x: @at.x, y: old @at.y }) != :hard
   }
 
+  // A move across into a gate is the last, so a step that gets into a gate ends there.
+  claim if has_crossed_gate(old self, self, world) { @at.y == old @at.y }
+
   // Nothing solid is ever passed upward or downward, even when it's jelly.
   claim if @at.y != old @at.y {
     world.is_open(Spot { x: @at.x, y: old @at.y }) and world.is_open(@at)
@@ -146,18 +154,19 @@ pub fn Pupil.step(edit self, world: any Surroundings, controls: Controls) {
   spec to_x = exact_x(old self) + 8 * controls.heading + carry.0
   claim if world.is_open(old @at) and is_open_at(to_x, old @at.y, world) { exact_x(self) == to_x }
 
-  // Up and down it's the same, from a jump's first tick, unless they push into a wall.
+  // Up and down it's the same, from a jump's first tick, unless they push into a wall or are out.
   spec was_airborne = is_airborne(old self, world, controls)
   spec speed = own_rise(old self, world, controls)
   spec to_y = exact_y(old self) - speed + carry.1
   claim if was_airborne and world.is_open(@at) and is_open_at_height(@at.x, to_y, world) {
-    exact_y(self) == to_y
+    exact_y(self) == to_y or has_crossed_gate(old self, self, world)
   }
 
   // However a flight gets to the top of something solid, jelly bounces it and anything else ends
-  // it.
+  // it, unless they're out.
   claim if was_airborne and is_on_top(self, world) and (speed <= 0 or @rise <= 0) {
-    @rise == if is_on_jelly(self, world) { 15 } else { 0 }
+    @rise == (if is_on_jelly(self, world) { 15 } else { 0 })
+      or has_crossed_gate(old self, self, world)
   }
 
   if @entered_from is some(side) {
@@ -179,6 +188,8 @@ pub fn Pupil.step(edit self, world: any Surroundings, controls: Controls) {
   is_in_air = not @is_standing(world)
   (drift_x, drift_y) = @drift(world)
   @move_across(world, controls.heading, controls.heading * run_speed + drift_x)
+  if world.is_gate(@at) { return }
+
   if @entered_from is not none {
     // The jelly grips whoever is in it, so they don't fall.
     (@rise, @footing, @wish) = (0, 0, 0)

@@ -106,7 +106,7 @@ fn Search.follow(edit self, take pupil: Pupil, controls: Controls, press: Press)
   for tick in 1..=move_ticks {
     instant = Instant { timetable: @timetable, now: @now + tick }
     pupil.step(instant, Controls { ..controls, jumps: controls.jumps and tick == 1 })
-    if @timetable.is_gate(pupil.at) {
+    if instant.is_gate(pupil.at) {
       if not (@escape is some(quickest) and quickest.ticks <= instant.now) {
         @escape = Escape { moves: @moves_up_to(press), ticks: instant.now }
       }

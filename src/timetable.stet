@@ -38,8 +38,6 @@ pub fn Timetable.new(school: Frozen<School>) -> Timetable {
 
 fn Timetable.cell(self, spot: Spot) -> read Cell? { @cells.at(spot.x, spot.y) }
 
-pub fn Timetable.is_gate(self, spot: Spot) -> Bool { @cell(spot)?.is_gate == true }
-
 // Whether the first stroke has yet to get to a cell, and will.
 pub fn Timetable.is_awaiting_sound(self, spot: Spot, now: Size) -> Bool {
   @cell(spot)?.arrival is some(first) and now < first.tick
@@ -51,6 +49,7 @@ pub data Instant { timetable: read Timetable, now: Size }
 pub Instant is Surroundings {
   fn is_open(self, spot: Spot) -> Bool { @timetable.cell(spot)?.is_open == true }
   fn is_floor(self, spot: Spot) -> Bool { @timetable.cell(spot)?.is_floor == true }
+  fn is_gate(self, spot: Spot) -> Bool { @timetable.cell(spot)?.is_gate == true }
 
   fn touch(self, spot: Spot) -> Touch? {
     first = try @timetable.cell(spot)?.arrival

@@ -11,6 +11,7 @@ fn expect_same_as_world(school: Frozen<School>) {
       for x in -1..=school.tiles.width() {
         spot = Spot { x, y }
         expect instant.stuff(spot) == world.stuff(spot) and instant.touch(spot) == world.touch(spot)
+        expect instant.is_gate(spot) == (school.tile(spot) == :gate)
       }
     }
 

@@ -222,6 +222,7 @@ pub fn World.stuff(self, spot: Spot) -> Stuff {
 pub trait Surroundings {
   is_open(self, spot: Spot) -> Bool uses nothing
   is_floor(self, spot: Spot) -> Bool uses nothing
+  is_gate(self, spot: Spot) -> Bool uses nothing
   touch(self, spot: Spot) -> Touch? uses nothing
 
   stuff(self, spot: Spot) -> Stuff uses nothing
@@ -232,6 +233,7 @@ pub trait Surroundings {
 pub World is Surroundings {
   fn is_open(self, spot: Spot) -> Bool { @is_open(spot) }
   fn is_floor(self, spot: Spot) -> Bool { @school.tile(spot) == :floor }
+  fn is_gate(self, spot: Spot) -> Bool { @school.tile(spot) == :gate }
   fn touch(self, spot: Spot) -> Touch? { @touch(spot) }
   fn stuff(self, spot: Spot) -> Stuff { @stuff(spot) }
 }
