@@ -455,3 +455,35 @@ test "rising across the top of the gate is an escape, in each of the four" {
   player.type_at(keys_into_top_of_gate(built_in))
   expect player.type_keys("", ticks: 30).contains("Out in {time}!")
 }
+
+const lobby = "B.#.#..\n.@D.D.G\n======="
+const cubicle = "B.#.#..\n..D@D.G\n======="
+
+fn mirrored(plan: Str) -> Text {
+  plan.lines().map(line => line.char_list().reversed().map(mark => "{mark}").join("")).join("\n")
+}
+
+fn Player.open_doors(self) -> List<Size> { @attempt().world.open_doors.keys().sorted() }
+
+test "midway between two doors, D works the one ahead" {
+  (plan, ahead) = each((Text(lobby), right), (mirrored(lobby), left))
+  var player = Player.at(plan)
+  player.type_at([("d", 0), (ahead, 0), (down, 4)])
+  expect shows_shut_door(player.type_until("", 7))
+  player.type_at([("d", 8)])
+  expect player.open_doors() == [1, 2]
+  player.type_at([(ahead, 12)])
+  expect player.type_until("", 80).contains("Out in 1.00s!")
+}
+
+test "D works the left of two doors until an arrow is pressed in this run" {
+  var player = Player.at(cubicle)
+  _ = player.type_keys("d")
+  expect player.open_doors() == [1]
+
+  player.type_at([("r", 0), (right, 0), (down, 4), ("d", 8), (right, 12)])
+  expect player.type_until("", 80).contains("Out in 0.90s!") and player.open_doors() == [2]
+
+  _ = player.type_keys("rd")
+  expect player.open_doors() == [1]
+}
