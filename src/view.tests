@@ -5,6 +5,7 @@ import ./grid { Spot }
 import ./levels { BuiltIn }
 import ./plan { Plan }
 import ./samples { drop, porch }
+import ./school { School }
 
 const right = "\x1b[C"
 const left = "\x1b[D"
@@ -486,4 +487,64 @@ test "D works the left of two doors until an arrow is pressed in this run" {
 
   _ = player.type_keys("rd")
   expect player.open_doors() == [1]
+}
+
+type Mark = Int where 0 <= it < 6
+type Step = left | right | stop | door | pause | wait
+
+// The column of the door that D should work. It looks ever further off, first the way that's faced.
+fn column_to_work(row: Str, x: Int, facing: Int) -> Int? {
+  if row[x] is not '.' | '@' { return none }
+  for offset in [1, -1, 2, -2, 3, -3] {
+    column = x + facing * offset
+    if row.get(column) is some('D' | 'd')
+        and row.bytes[min(x, column) + 1..max(x, column)].all(mark => mark is '.' | '@') {
+      return column
+    }
+  }
+
+  none
+}
+
+test "in any row, D and its line are for the nearest door, and then the one that I face" (
+  cells: [Mark; 9],
+  steps: [Step; 20],
+) {
+  row = cells.map(mark => "{"...#Dd".char_list()[mark]}").join("")
+  corridor = "{row[..4]}@{row[5..]}"
+  school = Frozen.of(School.parse("B........\n=========\n{corridor}"))
+  app = App.new()
+  var play = Play { attempt: Attempt.new(school), rival: none }, facing = -1
+  for step in steps {
+    before = copy play.attempt.world
+    column = column_to_work(corridor, play.attempt.pupil.at.x, facing)
+    if play.phase == :running {
+      expect message(app, play) == match column {
+        some(x) if before.is_open(Spot { x, y: 2 }) => "D shuts the door."
+        some(_) => "D opens the door."
+        none => ""
+      }
+    }
+
+    match step {
+      :left => {
+        play.obey(:left)
+        facing = -1
+      }
+      :right => {
+        play.obey(:right)
+        facing = 1
+      }
+      :stop => play.obey(:down)
+      :pause => play.obey(:pause)
+      :wait => play.tick()
+      :door => {
+        play.obey(:door)
+        for x in 0..corridor.size {
+          spot = Spot { x, y: 2 }
+          expect (play.attempt.world.is_open(spot) != before.is_open(spot)) == (column == x)
+        }
+      }
+    }
+  }
 }
