@@ -15,9 +15,11 @@ It looks best in a color terminal of at least 80 by 24.
 | ← → | Run. You keep going until you press ↓ or turn round. |
 | ↓ | Stop. |
 | Space or ↑ | Jump. |
-| D | Open or shut a door within three cells, across open air. |
+| D | Open or shut the nearest door within three cells, across open air. Of two as near, it's the one that you face. |
 | R, P, Esc, Q | Restart, pause, go to the menu, quit. |
 | W | In the menu, watch the time to beat. R then begins a run of your own. |
+
+You face the way of your last ← or → in this run, even if you've stopped, and left before either.
 
 The bell strikes every 4 seconds, and whatever a ring reaches is jelly for 1.2 seconds.
 
@@ -106,7 +108,8 @@ school's plan can be read.
 - A shut door holds the sound for 40 ticks, or until it's opened, and never stops it.
 - Working a door changes that door and no other, and leaves the rings and you as they were.
 - A door is worked only along your row, within three cells, with nothing but air between. If you're
-  in open air and there's such a door, one is in reach. That it's the nearer of two is only tested.
+  in open air and there's such a door, one is in reach. It's the nearest, and of two as near, the
+  one that you face. A run begins facing left, and only ← and → turn you.
 
 **Springs**
 

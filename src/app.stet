@@ -124,6 +124,11 @@ pub fn App.obey(edit self, command: Command) {
         :down => 0
         else => was.controls.heading
       }
+      and play.attempt.facing == match command {
+        :left => -1
+        :right => 1
+        else => was.attempt.facing
+      }
       and play.controls.jumps == (was.controls.jumps or command is :up | :jump)
       and every door: Door {
         (play.attempt.world.open_doors.has(door) != was.attempt.world.open_doors.has(door))
@@ -132,7 +137,7 @@ pub fn App.obey(edit self, command: Command) {
   }
 
   // A door's count begins when a key opens it, and no key changes it while the door stays open. A
-  // new run has its doors as they're drawn, and no count running.
+  // new run has its doors as they're drawn, no count running, and the pupil facing left.
   claim if @play is some(play) {
     world = play.attempt.world
     if old @play is some(was) and not ends_run(command, was) {
@@ -145,7 +150,9 @@ pub fn App.obey(edit self, command: Command) {
           }
       }
     } else {
-      identical(world.open_doors, world.school.doors_left_open) and world.opened_at.is_empty()
+      identical(world.open_doors, world.school.doors_left_open)
+        and world.opened_at.is_empty()
+        and play.attempt.facing == -1
     }
   }
 
@@ -232,6 +239,9 @@ pub fn App.tick(edit self) {
     due = controls_due(was, @level().to_beat)
     @play?.controls == Controls { ..due, jumps: due.jumps and was.phase != :running }
   }
+
+  // Only a key turns the player round.
+  claim @is_watching() or @play?.attempt.facing == (old @play)?.attempt.facing
 
   // Doors swing shut by the run's clock, so nothing happens to them while that's stopped.
   claim if old @play is some(was) and @play is some(play) {

@@ -7,11 +7,15 @@ import ./world { World }
 // How many cells away a door can be worked from.
 const reach = 3
 
+// -1 is left, and 1 is right.
+type Side = Int where it == -1 or it == 1
+
 pub type Attempt {
   pub readonly world: World,
   pub readonly pupil: Pupil,
   pub readonly trail: List<Spot>,        // where the pupil was at each tick, from 0
   pub readonly caught_at: Size? = none,  // the last tick at which a wall put them back
+  pub facing: Side = -1,                 // the way of the last arrow, even if the pupil has stopped
 }
   // The pupil is never inside anything hard, and has somewhere to be put back to.
   claim @world.stuff(@pupil.at) != :hard and has_room(@pupil, @world)
@@ -136,8 +140,17 @@ spec fn is_across_air(attempt: Attempt, door: Door, x: Int) -> Bool {
     and every between in min(x, at.x) + 1..max(x, at.x) { tiles.at(between, at.y) == :air }
 }
 
-// Returns the nearest door that the pupil can work. There's none from inside a wall or a doorway,
-// so a door is never shut on them, nor on the cell that they'd be put back to.
+// Whether column x is nearer to the pupil than another, or is as near and is the one that they
+// face.
+spec fn comes_before(attempt: Attempt, x: Int, other: Int) -> Bool {
+  (offset, other_offset) = (x - attempt.pupil.at.x, other - attempt.pupil.at.x)
+  offset.abs() < other_offset.abs()
+    or (offset == -other_offset and (offset > 0) == (attempt.facing == 1))
+}
+
+// Returns the nearest door that the pupil can work, and of two the one that they face. There's none
+// from inside a wall or a doorway, so a door is never shut on them, nor on the cell that they'd be
+// put back to.
 pub fn Attempt.door_in_reach(self) -> Door? {
   // A door is worked only across open air, and from open air any such door puts one in reach.
   claim if result is some(door) {
@@ -150,16 +163,37 @@ pub fn Attempt.door_in_reach(self) -> Door? {
     }
   }
 
+  // A door is passed over only for one that comes before it.
+  claim if result is some(chosen) {
+    every door: Door, x: Int {
+      if is_across_air(self, door, x) and door != chosen {
+        any chosen_x in @pupil.at.x - 3..=@pupil.at.x + 3 {
+          is_across_air(self, chosen, chosen_x) and comes_before(self, chosen_x, x)
+        }
+      }
+    }
+  }
+
   if @pupil.entered_from is not none or @world.school.tile(@pupil.at) is some(:door(_)) {
     return none
   }
 
-  doors = [-1, 1].filter_map(direction => @door_toward(direction))
+  // The first wins a tie.
+  doors = [@facing, -@facing].filter_map(direction => @door_toward(direction))
   doors.min_by(((distance, _)) => distance)?.1
 }
 
 // Returns the distance to the first thing along the pupil's row, and which it is, if it's a door.
-fn Attempt.door_toward(self, direction: Int) -> (Int, Door)? {
+fn Attempt.door_toward(self, direction: Side) -> (Int, Door)? {
+  claim if result is some((distance, door)) {
+    distance > 0 and is_across_air(self, door, @pupil.at.x + direction * distance)
+  }
+
+  claim every door: Door, x: Int {
+    distance = direction * (x - @pupil.at.x)
+    if distance > 0 and is_across_air(self, door, x) { result == (distance, door) }
+  }
+
   for distance in 1..=reach {
     match @world.school.tile(Spot { ..@pupil.at, x: @pupil.at.x + direction * distance }) {
       some(:door(door)) => return (distance, door)

@@ -22,8 +22,8 @@ pub data Play {
 pub fn Play.obey(edit self, command: Command) {
   if @phase == :escaped { return }
   match command {
-    :left => @controls.heading = -1
-    :right => @controls.heading = 1
+    :left => (@controls.heading, @attempt.facing) = (-1, -1)
+    :right => (@controls.heading, @attempt.facing) = (1, 1)
     :down => @controls.heading = 0
     :up | :jump => @controls.jumps = true
     :door => @attempt.swing_door()
