@@ -243,3 +243,35 @@ test "a file's time to beat can be watched too" {
     expect menu(game)[4] == "> shed best - to beat 1.55s"
   })
 }
+
+// Opens the porch from the menu, and its door, gets out in 17 ticks or more, and waits for any
+// save.
+fn escape_from_porch(game: HostProcess, ticks: Int) {
+  press(game, "\rd", 25ms + 50ms * (ticks - 17))
+  press(game, right, 2s)
+}
+
+// Starts a game with the porch chosen in its menu.
+fn start_at_porch() -> HostProcess {
+  game = start_game("porch.txt")
+  press(game, up)
+  game
+}
+
+test "an escape is measured against a better one that another game has saved" {
+  (has_best, first_ticks, second_ticks, line) = each(
+    (true, 17, 21, "Out in 1.05s, 0.20s off your best."),
+    (true, 17, 17, "Out in 0.85s, a dead heat."),
+    (true, 21, 17, "Out in 0.85s, a new best by 0.20s!"),
+    (false, 17, 21, "Out in 1.05s, 0.20s off your best."),
+  )
+  with_shed(() => {
+    write_file("porch.txt", porch)
+    if has_best { expect_out_in("1.75s", start_game("porch.txt")) }
+    (first, second) = (start_at_porch(), start_at_porch())
+    escape_from_porch(first, first_ticks)
+    escape_from_porch(second, second_ticks)
+    expect screen(second).contains(line) and screen(second).lines()[0].ends_with("best   0.85s")
+    expect menu(start_game("porch.txt"))[4].starts_with("porch best 0.85s")
+  })
+}
