@@ -275,3 +275,49 @@ test "an escape is measured against a better one that another game has saved" {
     expect menu(start_game("porch.txt"))[4].starts_with("porch best 0.85s")
   })
 }
+
+type Game = Int where 0 <= it < 2
+type Lag = Int where 0 <= it <= 3
+
+// What follows "Out in" and the time. The tests' times are under 20 ticks apart.
+fn words_against(best: Int?, ticks: Int) -> Text {
+  lead = (best else return "!") - ticks
+  gap = "0.{(5 * lead.abs()).zero_pad(2)}s"
+  match lead.sign() {
+    1 => ", a new best by {gap}!"
+    0 => ", a dead heat."
+    else => ", {gap} off your best."
+  }
+}
+
+// It reads all that's sent to the terminal, so a line can't be wrong even until the save is done.
+test "in any order of escapes in two games, each is measured against the best that's known" (
+  escapes: [(Game, Lag); 12],
+) {
+  set_time_limit(120s)
+  run_as_written()
+  with_shed(() => {
+    write_file("porch.txt", porch)
+    games = [start_at_porch(), start_at_porch()]
+    var known: [Int?; 2] = [none, none], saved: Int? = none
+    for turn, (n, lag) in escapes {
+      // The escapes tend to get quicker, so that many of them are saved.
+      ticks = 17 + escapes.size - turn + lag
+
+      // A game looks in the file only to save an escape that beats the best that it knows.
+      is_saving = not (known[n] is some(best) and best <= ticks)
+      words = words_against(if is_saving { saved } else { known[n] }, ticks)
+      if is_saving {
+        saved = min(saved else ticks, ticks)
+        known[n] = saved
+      }
+
+      start = games[n].terminal_output().size
+      escape_from_porch(games[n], ticks)
+      output = games[n].terminal_output()[start..]
+      expect screen(games[n]).contains("s{words} R races")
+      expect output.count("Out in") == output.count("s{words} R races")
+      press(games[n], escape)
+    }
+  })
+}
