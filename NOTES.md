@@ -1,10 +1,9 @@
 # Notes
 
 ## Open question
-- What should a door do if I'm in its way when its 3 seconds are up? Shutting would break rule 3 if
-  I'm in the doorway, and rule 4 if I'm in a wall that I went into from the doorway. So in those two
-  places it waits, and shuts on the tick that I'm clear. I can hold a door open by standing in it.
-  It could push me out instead, but there isn't always an open cell beside it.
+- Is an escape a new best if its save fails? For now it is, if it beats every one that this game
+  knows: it's the best on the top line, R races it, and the screen says that it couldn't be saved.
+  But another game may have saved a quicker one, which the file would then keep.
 
 ## Rules that must always hold
 1. A cell goes soft when the sound's quickest route reaches it, and stays soft for a fixed number of
@@ -27,6 +26,7 @@
     it.
 14. A door that swings shut treats the sound just as if I'd shut it myself at that moment.
 15. I'm out on the first tick that I get into a gate, from whatever side.
+16. An escape is called a new best only if it becomes my best.
 
 ## Other rules that a player would notice
 - A tick is 50 ms. Times are counted in ticks, so a slow terminal slows the game and costs no time.
@@ -57,6 +57,10 @@
 - The player is always on the screen, if it has room for any of the school.
 - A menu that's too short for everything drops its banner first.
 - An escape that ties with the best leaves the old ghost in place.
+- An escape is measured against the quickest other one that the game knows, including any that its
+  save finds in the file. The line that says so waits for that save.
+- A game looks for other games' bests only as it starts, and as it saves an escape that beats the
+  best that it knows. The ghost that I race doesn't change during a run.
 - A ghost belongs to a plan's marks. It's saved under them, or under the school's old name if
   they're the marks of one of the four. Bests for schools that aren't in the menu are kept.
 - The chosen school is always in sight in the menu, with its best and its time to beat. A long title

@@ -163,6 +163,9 @@ is only tested.
 - A run records where you are at each tick, and no key changes that record.
 - When you get out, that record becomes the school's ghost if and only if it's the first or the
   quickest there. A save is then due. No other school's ghost changes.
+- An escape that beats the time that it's measured against is the school's best in this game. Any
+  other is measured against that best, counting any that a save reports from the file. That it
+  reports them all, the words on the screen, and that they wait for the save are only tested.
 - Two schools share a best if and only if their plans have the same marks. Getting the marks from a
   file, and that the four keep their old ghosts, are only tested.
 - A new run races its school's best. No key, tick or save drops a best or replaces it with a slower

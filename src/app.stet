@@ -39,6 +39,22 @@ pub type App {
       and best.trail.size <= play.attempt.trail.size
   }
 
+  // An escape that beats `other_best` is the level's best. Otherwise `other_best` is the best time.
+  claim if @play is some(play) {
+    best = @ghosts.by_level.get(@levels[@chosen].name)
+    if is_new_best(play) {
+      best == Ghost { trail: play.attempt.trail }
+    } else {
+      best?.ticks() == play.other_best
+    }
+  }
+
+spec fn is_new_best(play: Play) -> Bool {
+  play.phase == :escaped
+    and not play.is_watched
+    and not (play.other_best is some(ticks) and ticks <= play.attempt.world.now)
+}
+
 // The player's own levels follow the four.
 pub fn App.new(own: [Level] = []) -> App {
   App { levels: BuiltIn.all.map(built_in => built_in.level()) + own }
@@ -46,10 +62,19 @@ pub fn App.new(own: [Level] = []) -> App {
 
 pub fn App.level(self) -> read Level { @levels[@chosen] }
 
+// Takes in escapes other than that of the run that's on, which is then measured against them too.
 pub fn App.add_ghosts(edit self, ghosts: Ghosts) {
   claim is_merge(@ghosts, old @ghosts, ghosts) and @storage == old @storage
 
+  // The run goes on as it was, against the same ghost.
+  claim if old @play is some(was) {
+    @play is some(play) and identical(play, Play { ..was, other_best: play.other_best })
+  }
+
   @ghosts.merge(ghosts)
+  if edit @play is some(play) and ghosts.by_level.get(@levels[@chosen].name) is some(ghost) {
+    play.other_best = min(play.other_best else ghost.ticks(), ghost.ticks())
+  }
 }
 
 pub fn App.note_set_aside(edit self, name: Str) {
@@ -197,9 +222,11 @@ fn App.choose(edit self, step: Unit) {
 }
 
 fn App.start(edit self, is_watched: Bool = false) {
+  rival: read Ghost? = @ghosts.by_level.get(@level().name)
   @play = Play {
     attempt: Attempt.new(@level().plan.school),
-    rival: @ghosts.by_level.get(@level().name),
+    rival,
+    other_best: rival?.ticks(),
     is_watched,
     phase: if is_watched { :running } else { :ready },
   }

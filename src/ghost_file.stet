@@ -31,8 +31,8 @@ spec fn is_ghosts(saved: [u8]) -> Bool {
 pub type Damaged { pub readonly path: Text, bytes: List<u8> }
   claim not is_ghosts(@bytes)
 
-// What the file holds after a save, and the new name of a damaged one that was in its place.
-pub data Saved { ghosts: Ghosts, set_aside_as: Text? = none }
+// What a save found in the file, and the new name of a damaged one that was in its place.
+pub data Saved { found: Ghosts, set_aside_as: Text? = none }
 
 fn decode(saved: [u8]) -> Ghosts {
   json.decode_saved<Ghosts>(saved) catch _ {
@@ -69,11 +69,7 @@ pub fn save(ghosts: Ghosts) -> Saved {
   claim merge_into_file.calls.size <= 2
   claim before merge_into_file(offered, _) { identical(offered, ghosts) }
   claim if succeeds {
-    last merge_into_file returned merged and identical(merged, result.ghosts)
-  }
-
-  claim if succeeds {
-    any was: Ghosts { is_merge(result.ghosts, was, ghosts) }
+    last merge_into_file returned found and identical(found, result.found)
   }
 
   // Damaged bytes are written over only once they've been kept, and under the name that's returned.
@@ -86,47 +82,45 @@ pub fn save(ghosts: Ghosts) -> Saved {
   }
 
   io.make_private_folders(folder())
-  Saved { ghosts: merge_into_file(ghosts, kept: none) } catch Damaged(damaged) {
+  Saved { found: merge_into_file(ghosts, kept: none) } catch Damaged(damaged) {
     name = set_aside(damaged)
-    merged = merge_into_file(ghosts, kept: damaged) catch Damaged(_) {
+    found = merge_into_file(ghosts, kept: damaged) catch Damaged(_) {
       fail io.error(ghost_path(), :changed)
     }
 
-    Saved { ghosts: merged, set_aside_as: name }
+    Saved { found, set_aside_as: name }
   }
 }
 
-// Returns what the file then holds. It fails for a damaged file, unless those very bytes are
+// Returns what the file held before. It fails for a damaged file, unless those very bytes are
 // `kept`.
 fn merge_into_file(ghosts: Ghosts, kept: Damaged?) -> Ghosts {
   claim never uses files except [io.update]
   claim io.update.calls.size <= 1
   claim if succeeds { io.update returned _ }
-  claim if succeeds {
-    any was: Ghosts { is_merge(result, was, ghosts) }
-  }
 
-  var merged = Ghosts.new()
+  var found = Ghosts.new()
   io.update(ghost_path(), wait: longest_wait, f: contents => {
     // What's written has each level's quicker ghost, of the file's and this game's.
     claim if succeeds {
-      json.spells(result, merged) and any was: Ghosts {
-        (holds(contents, was) or (contents == kept?.bytes and was.by_level.is_empty()))
-          and is_merge(merged, was, ghosts)
-      }
+      (holds(contents, found) or (contents == kept?.bytes and found.by_level.is_empty()))
+        and any merged: Ghosts {
+          json.spells(result, merged) and is_merge(merged, found, ghosts)
+        }
     }
 
-    merged = if contents is some(saved) and saved != kept?.bytes {
+    found = if contents is some(saved) and saved != kept?.bytes {
       decode(saved)
     } else {
       Ghosts.new()
     }
 
+    var merged = copy found
     merged.merge(ghosts)
     json.encode(merged).into_bytes()
   })
 
-  merged
+  found
 }
 
 // Keeps the bytes under the lowest number that's free, and returns that name. It copies them, since

@@ -20,7 +20,8 @@ fn ghosts_of(times: [(Str, Size)]) -> Ghosts {
 test "ghosts read back as they were saved" (ghosts: Ghosts) {
   run_as_written()
   expect load() == Ghosts.new()
-  expect save(ghosts) == Saved { ghosts } and load() == ghosts
+  expect save(ghosts) == Saved { found: Ghosts.new() } and load() == ghosts
+  expect save(Ghosts.new()) == Saved { found: ghosts } and load() == ghosts
 }
 
 // A file that the built game wrote, with its trail cut short.
@@ -178,7 +179,7 @@ test "a damaged file is mended through a link, unless that leads to one that was
   file_details.make_symlink(target, ghost_path())
   ghosts = ghosts_of([("gym", 5)])
   if is_mended {
-    expect save(ghosts).ghosts == ghosts and load() == ghosts
+    expect save(ghosts).found == Ghosts.new() and load() == ghosts
   } else {
     expect save(ghosts) fails io.Error { reason: :link, .. }
   }

@@ -11,7 +11,7 @@ import extra/term_ui as ui
 import ./app { App }
 import ./fault { Fault }
 import ./ghost_file
-import ./ghosts { keeps_bests }
+import ./ghosts { is_merge, keeps_bests }
 import ./levels { Level }
 import ./plan_file
 import ./view
@@ -62,6 +62,7 @@ fn load_ghosts(edit app: App) {
 fn save_ghosts(edit app: App) {
   claim keeps_bests(old app.ghosts, app.ghosts)
   claim before ghost_file.save(ghosts) { identical(ghosts, old app.ghosts) }
+  claim every ghost_file.save returned saved { is_merge(app.ghosts, old app.ghosts, saved.found) }
   claim if ghost_file.save returned _ {
     app.storage == :up_to_date
   } else {
@@ -74,7 +75,7 @@ fn save_ghosts(edit app: App) {
   }
 
   app.storage = :up_to_date
-  app.add_ghosts(saved.ghosts)
+  app.add_ghosts(saved.found)
   if saved.set_aside_as is some(name) { app.note_set_aside(name) }
 }
 

@@ -12,6 +12,7 @@ pub type Phase = ready | running | paused | escaped
 pub data Play {
   attempt: Attempt,
   rival: Ghost?,             // the best escape when this attempt began
+  other_best: Size? = none,  // the ticks of the quickest escape that's known, apart from this one
   is_watched: Bool = false,  // the keys are those of the time to beat, and not the player's
   phase: Phase = :ready,
   controls: Controls = Controls {},

@@ -169,7 +169,8 @@ fn message(app: App, play: Play) -> Text {
   match play.phase {
     :ready => app.level().hint
     :paused => "Paused. Press P to go on."
-    :escaped => "{verdict(attempt.world.now, play.rival)} R races your ghost, Enter goes on."
+    :escaped if app.storage == :save_due => ""  // The save may find another game's better escape.
+    :escaped => "{verdict(attempt.world.now, play.other_best)} R races your ghost, Enter goes on."
     :running if attempt.caught_at is some(at) and attempt.world.now - at < caught_message_ticks =>
       "The wall set, and spat you out. Wait for the next ring."
     :running => match attempt.door_in_reach() {
@@ -189,9 +190,9 @@ fn watching_message(to_beat: Size, phase: Phase) -> Text {
   }
 }
 
-fn verdict(ticks: Size, rival: Ghost?) -> Text {
+fn verdict(ticks: Size, best: Size?) -> Text {
   out = "Out in {seconds(ticks)}"
-  lead = (rival?.ticks() else return "{out}!") - ticks
+  lead = (best else return "{out}!") - ticks
   if lead > 0 {
     "{out}, a new best by {seconds(lead)}!"
   } else if lead == 0 {

@@ -12,7 +12,7 @@ const left = "\x1b[D"
 const up = "\x1b[A"
 const down = "\x1b[B"
 
-type Player { app: App, session: ui.Session }
+type Player { app: App, session: ui.Session, saves: Size = 0 }
 
 fn Player.new(size: (Int, Int) = (80, 24)) -> Player {
   Player { app: App.new(), session: ui.Session.new(size) }
@@ -29,8 +29,12 @@ fn Player.type_keys(edit self, keys: Str, ticks: Int = 0) -> Text {
   @render().text()
 }
 
+// A save that's due is made at once, and finds no other game's escapes.
 fn Player.render(edit self) -> Frame {
-  @session.render((edit provider) => with ui.View = edit provider { show(edit @app) })
+  @session.render((edit provider) => with ui.View = edit provider {
+    show(edit @app)
+    if @app.storage == :save_due { (@app.storage, @saves) = (:up_to_date, @saves + 1) }
+  })
 }
 
 test "the menu lists the levels, and marks the chosen one" {
@@ -187,11 +191,10 @@ fn place_of(screen: Str, first: Char, second: Char) -> Size? {
 }
 
 test "an escape is compared with the best before it" {
-  rival = Ghost { trail: List.filled(101, BuiltIn.gym.plan().school.start) }
   expect verdict(100, none) == "Out in 5.00s!"
-  expect verdict(99, rival) == "Out in 4.95s, a new best by 0.05s!"
-  expect verdict(100, rival) == "Out in 5.00s, a dead heat."
-  expect verdict(130, rival) == "Out in 6.50s, 1.50s off your best."
+  expect verdict(99, 100) == "Out in 4.95s, a new best by 0.05s!"
+  expect verdict(100, 100) == "Out in 5.00s, a dead heat."
+  expect verdict(130, 100) == "Out in 6.50s, 1.50s off your best."
 }
 
 test "a narrow screen still shows the time" {
@@ -280,6 +283,7 @@ test "W shows the time to beat at normal speed, whatever other keys are pressed"
   expect player.attempt().has_escaped() and screen.contains("time {seconds(ticks).pad_start(7)}")
   expect screen.contains("You're watching") and not screen.contains("Out in")
   expect player.app.ghosts.by_level.is_empty() and player.app.storage == :up_to_date
+  expect player.saves == 0
 }
 
 test "only P ends a pause while watching, and Esc goes to the menu" {
@@ -547,4 +551,14 @@ test "in any row, D and its line are for the nearest door, and then the one that
       }
     }
   }
+}
+
+// R can come between an escape and its save.
+test "a better ghost that turns up during a run isn't raced, but the escape is measured against it" {
+  var player = Player.at(porch)
+  player.give_best(player.app.level().name, 35)
+  _ = player.type_until("rd", 4)
+  player.give_best(player.app.level().name, 17)
+  expect player.type_until(right, 30).contains("Out in 1.05s, 0.20s off your best.")
+  expect player.app.play?.rival?.ticks() == 35
 }
