@@ -562,3 +562,18 @@ test "a better ghost that turns up during a run isn't raced, but the escape is m
   expect player.type_until(right, 30).contains("Out in 1.05s, 0.20s off your best.")
   expect player.app.play?.rival?.ticks() == 35
 }
+
+fn Player.top_line(edit self, columns: Int) -> Text {
+  @session = ui.Session.new((columns, 5))
+  @render().text().lines()[0]
+}
+
+test "on a narrow screen, the title, the meter and the best give way to my time" {
+  var player = Player.at(porch)
+  player.give_best(player.app.level().name, 35)
+  _ = player.type_until("r{down}", 11)
+  expect player.top_line(50) == " m…   bell ██░░░░░░   time   0.55s   best   1.75s"
+  expect player.top_line(40) == " time   0.55s   best   1.75s"
+  expect player.top_line(30) == " time   0.55s   best   1.75s"
+  expect player.top_line(20).trim() == "time   0.55s"
+}
