@@ -55,6 +55,8 @@
 - A jump counts up to 3 ticks after leaving a ledge, or before landing.
 - A door can't be worked from a doorway, or from inside a wall.
 - The player is always on the screen, if it has room for any of the school.
+- As the screen narrows, a run's top line loses its title, then the bell's meter, then the best, and
+  last the word "time". Only the title is ever cut short, while there's room for my time's figures.
 - A menu that's too short for everything drops its banner first.
 - An escape that ties with the best leaves the old ghost in place.
 - An escape is measured against the quickest other one that the game knows, including any that its

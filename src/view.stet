@@ -108,14 +108,7 @@ fn times_of(level: Level, best: Ghost?) -> Text {
 
 fn show_play(app: App, play: Play) {
   world = play.attempt.world
-  ui.row(gap: 3, padding: (1, 0), () => {
-    // On a narrow screen, the title gives way to the times.
-    ui.label(app.level().title, style: title_style, width: :fill)
-    ui.label("bell {stroke_meter(world.now)}")
-    ui.label("time {seconds(world.now).pad_start(7)}", style: Style { bold: true })
-    ui.label(best_time(app.ghosts.by_level.get(app.level().name)))
-  })
-
+  ui.with_size(height: :fixed(1), children: (columns, _) => show_top_line(app, world.now, columns))
   ui.canvas((edit frame) => draw_play(edit frame, app, play))
   if play.phase == :escaped and not play.is_watched { show_storage_trouble(app) }
   if play.set_aside_as is some(name) {
@@ -133,6 +126,30 @@ fn show_play(app: App, play: Play) {
   } else {
     ui.label(run_keys, style: quiet, align: :center)
   }
+}
+
+// As the screen narrows, the title gives way, and then the meter, the wide spacing, the best, and
+// the word before the time.
+fn show_top_line(app: App, now: Size, columns: Size) {
+  meter = "bell {stroke_meter(now)}"
+  time = "time {seconds(now).pad_start(7)}"
+  best = best_time(app.ghosts.by_level.get(app.level().name))
+
+  (gap, margin) = if width_of([time, best], 3, 1) <= columns { (3, 1) } else { (1, 0) }
+  ui.row(gap: gap, padding: (margin, 0), () => {
+    if width_of(["…", meter, time, best], gap, margin) <= columns {
+      ui.label(app.level().title, style: title_style, width: :fill)
+    }
+
+    if width_of([meter, time, best], gap, margin) <= columns { ui.label(meter) }
+    ui.label(if time.size <= columns { time } else { seconds(now) }, style: Style { bold: true })
+    if width_of([time, best], gap, margin) <= columns { ui.label(best) }
+  })
+}
+
+// The columns that a row of labels takes.
+fn width_of(labels: [Str], gap: Int, margin: Int) -> Int {
+  labels.sum(label => label.char_count()) + gap * (labels.size - 1) + 2 * margin
 }
 
 const run_keys = "←→ run  ↓ stop  Space jump  D door  R restart  P pause  Esc menu  Q quit"
