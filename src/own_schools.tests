@@ -140,6 +140,23 @@ test "a school that isn't fair is refused" {
   })
 }
 
+test "a refusal says that doors weren't tried, if the plan has one" {
+  hall = "B.@.DD.G\n========\n"
+  well = pit(10).replace(".B", "dB")
+  no_way_out = "the search found no way out"
+  dead_end = "line 13, column 7: a dead end: you can get here, and {no_way_out} again"
+  (plan, fault) = each(
+    (Text(hall), "{no_way_out} (it never works a door)"),
+    (hall.replace("DD", "##"), Text(no_way_out)),
+    (well, "{dead_end} (it never works a door)"),
+  )
+  with_shed(() => {
+    write_file("plan.txt", plan)
+    expect run_command("plan.txt")
+      == CommandResult { exit_code: 2, stderr: "jelly-bell: plan.txt: {fault}\n" }
+  })
+}
+
 test "a grille lets the sound through to a second layer of wall" {
   with_shed(() => {
     write_file("shed.txt", shed_with_wall(":#"))
