@@ -3,8 +3,8 @@ import ./samples { pit, shed, shed_with_wall }
 
 fn school_of(text: Str) -> Frozen<School> { Plan.new(text.lines()).school }
 
-fn fault_in(text: Str) -> Fault? {
-  _ = check(school_of(text)) catch Fault(fault) { return fault }
+fn fault_in(text: Str, work: Int = most_work) -> Fault? {
+  _ = check(school_of(text), work) catch Fault(fault) { return fault }
   none
 }
 
@@ -50,4 +50,19 @@ test "a shaft under the gate doesn't matter" {
 test "a plan that needs more work than is allowed is too intricate" {
   expect check(school_of(shed), work: 5000) fails Fault { problem: :too_intricate, at: none }
   expect check(school_of(shed), work: 50_000) == check(school_of(shed))
+}
+
+// Each plan is refused whatever mark takes the place of its `?`, which is out of the pupil's reach.
+test "just the refusals that a door might change say that none was worked" {
+  (plan, work, depends_on_doors) = each(
+    (Text("B@##G?"), most_work, true),
+    ("B@G?", 0, false),
+    ("@G=B\n.===\n.==?\n.===\n====", most_work, true),
+    ("B@.?", most_work, false),
+    ("B@XG?", most_work, false),
+    ("B@GD?\n===d=", most_work, false),
+  )
+  mark = each(".", "#", ":", "=", "D", "d")
+  words = fault_in(plan.replace("?", mark), work)?.describe() else panic("it's accepted")
+  expect words.ends_with(" (it never works a door)") == (depends_on_doors and mark is "D" | "d")
 }
