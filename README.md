@@ -88,7 +88,7 @@ The search can't try everything.
   escape, or a way that takes fine timing, and refuse a plan that you could get out of.
 - For the same reasons it may miss a way into a dead end, and accept a plan that has one.
 - It never works a door. It won't find a way out that needs that, nor a dead end that you get into
-  by it.
+  by it. If a plan has a door, a refusal for no way out or for a dead end says so.
 - It tries each place from the middle of the cell, once the sound has spread through the school. It
   takes any landing on a place that leads out as good enough. Being kept in the air for ever isn't
   seen as a dead end.

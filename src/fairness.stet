@@ -35,13 +35,13 @@ pub fn check(school: Frozen<School>, work: Int = most_work) -> Escape {
     search.advance()
   }
 
-  escape = search.escape else fail Fault { problem: :no_way_out }
+  escape = search.escape else fail Fault { problem: :no_way_out(school.has_door()) }
 
   // The last places to be found tend to be nearest the gate, which keeps these searches short.
   var safe = Set<Spot>()
   for place in reverse search.places.keys() {
     if not leads_out(timetable, place, safe, edit budget) {
-      fail Fault { problem: :dead_end, at: place }
+      fail Fault { problem: :dead_end(school.has_door()), at: place }
     }
 
     safe.add(place)

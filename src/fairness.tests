@@ -8,8 +8,8 @@ fn fault_in(text: Str, work: Int = most_work) -> Fault? {
   none
 }
 
-fn dead_end(line: Int, column: Int) -> Fault {
-  Fault { problem: :dead_end, at: Spot { x: column - 1, y: line - 1 } }
+fn dead_end(line: Int, column: Int, has_door: Bool = false) -> Fault {
+  Fault { problem: :dead_end(has_door), at: Spot { x: column - 1, y: line - 1 } }
 }
 
 test "the shed's time to beat is no slower than running straight there" {
@@ -18,7 +18,7 @@ test "the shed's time to beat is no slower than running straight there" {
 }
 
 test "a wall that's two thick leaves no way out" {
-  expect fault_in(shed_with_wall("##")) == Fault { problem: :no_way_out }
+  expect fault_in(shed_with_wall("##")) == Fault { problem: :no_way_out(false) }
 }
 
 test "a deep shaft is a dead end, unless the jelly bounces you out or you can't fall in" {
@@ -28,13 +28,13 @@ test "a deep shaft is a dead end, unless the jelly bounces you out or you can't 
 }
 
 test "places that lead only to one another are a dead end" {
-  expect fault_in(pit(10).replace("==.=", "...=")) is some(Fault { problem: :dead_end, at })
+  expect fault_in(pit(10).replace("==.=", "...=")) is some(Fault { problem: :dead_end(false), at })
     and at?.y == 12
 }
 
 // The gate is a step away, and the wall before the shaft is first soft at tick 232.
 test "a dead end is found even if it opens long after the first escape" {
-  expect fault_in("BDDDDDG@#.\n{"=========.\n".repeat(3)}") == dead_end(4, 10)
+  expect fault_in("BDDDDDG@#.\n{"=========.\n".repeat(3)}") == dead_end(4, 10, has_door: true)
 }
 
 test "a start in mid-air can have a way out that's gone once you've landed" {

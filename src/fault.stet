@@ -9,8 +9,8 @@ pub type Problem =
   | missing(Char)
   | repeated(Char)
   | split_door
-  | no_way_out
-  | dead_end
+  | no_way_out(has_door: Bool)
+  | dead_end(has_door: Bool)
   | too_intricate
 
 pub data Fault { problem: Problem, at: Spot? = none }
@@ -24,12 +24,17 @@ pub fn Fault.describe(self) -> Text {
     :missing(mark) => "there's no {name_of(mark)} ({mark})"
     :repeated(mark) => "there's a second {name_of(mark)} ({mark})"
     :split_door => "this door is drawn both shut (D) and open (d)"
-    :no_way_out => "the search found no way out"
-    :dead_end => "a dead end: you can get here, and the search found no way out again"
+    :no_way_out(has_door) => "the search found no way out{door_note(has_door)}"
+    :dead_end(has_door) =>
+      "a dead end: you can get here, and the search found no way out again{door_note(has_door)}"
     :too_intricate => "it's too intricate to search"
   }
 
   if @at is some(at) { "line {at.y + 1}, column {at.x + 1}: {words}" } else { words }
+}
+
+fn door_note(has_door: Bool) -> Str {
+  if has_door { " (it never works a door)" } else { "" }
 }
 
 table name_of(mark: Char) -> Str {

@@ -23,6 +23,8 @@ pub type School {
 // Returns none outside the school.
 pub fn School.tile(self, spot: Spot) -> Tile? { @tiles.at(spot.x, spot.y) }
 
+pub fn School.has_door(self) -> Bool { @tiles.rows.any(row => row.any(tile => tile is :door(_))) }
+
 // Reads a plan, which has one character for each cell, and an LF between its lines:
 //
 //     .  air         #  wall         :  grille       =  floor
