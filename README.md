@@ -66,6 +66,10 @@ and empty last lines are fine. Beyond its edges everything is hard, and never tu
 | `B` `@` | The bell and the start. There's one of each. |
 | `G` | A gate. There's at least one. |
 
+**Mind the corners.** Sound gets between two solid cells that meet only at a corner, though you
+can't. So a sloping wall, a roof without its corners, or a door that meets its wall only at a corner
+lets a ring through with no delay. Fill in the corner to stop it.
+
 Give as many files as you like. They're only read, and their schools follow the four, each titled
 with its file's name. If any is refused, the game prints one fault for each such file and exits
 with 2.

@@ -179,3 +179,10 @@ test "in any row of doors, each shuts 60 ticks after it's opened, or once the pu
     }
   }
 }
+
+test "sound gets past a shut door or a wall that meets another only at a corner" {
+  (plan, ticks) = each(("B..#......\n..@.?....G", 44), ("B...#.....\n..@.D....G", 80))
+  var attempt = attempt_at("{plan.replace("?", each("D", "#"))}\n==========")
+  while attempt.world.stuff(Spot { x: 9, y: 2 }) == :hard { attempt.tick(Controls {}) }
+  expect attempt.world.now == ticks
+}
