@@ -116,9 +116,9 @@ spec fn is_open_at_height(x: Int, to_y: Int, world: any Surroundings) -> Bool {
   }
 }
 
-// Whether a step's move across left the pupil in a gate.
+// Whether a step's move across took the pupil into a gate.
 spec fn has_crossed_gate(before: Pupil, after: Pupil, world: any Surroundings) -> Bool {
-  world.is_gate(Spot { x: after.at.x, y: before.at.y })
+  after.at.x != before.at.x and world.is_gate(Spot { x: after.at.x, y: before.at.y })
 }
 
 // Moves on by one tick.
@@ -187,8 +187,9 @@ pub fn Pupil.step(edit self, world: any Surroundings, controls: Controls) {
 
   is_in_air = not @is_standing(world)
   (drift_x, drift_y) = @drift(world)
+  from_x = @at.x  // The search is quicker if only a new cell is tested for a gate.
   @move_across(world, controls.heading, controls.heading * run_speed + drift_x)
-  if world.is_gate(@at) { return }
+  if @at.x != from_x and world.is_gate(@at) { return }
 
   if @entered_from is not none {
     // The jelly grips whoever is in it, so they don't fall.
