@@ -50,8 +50,8 @@
 - A ring doesn't move someone who is standing, and doesn't carry anyone into a wall.
 - Where two rings overlap, the one from the later stroke carries you.
 - Getting to a ledge level with its top is a landing like any other.
-- In a tick I move across, and then up or down. I and my ghost end in the first gate cell that either
-  move gets to.
+- In a tick I move across, and then up or down. I and my ghost end in the first gate cell that
+  either move gets to.
 - A jump counts up to 3 ticks after leaving a ledge, or before landing.
 - A door can't be worked from a doorway, or from inside a wall.
 - The player is always on the screen, if it has room for any of the school.

@@ -113,7 +113,7 @@ school's plan can be read.
 - Working a door changes that door and no other, and leaves the rings and you as they were.
 - A door is worked only along your row, within three cells, with nothing but air between. If you're
   in open air and there's such a door, one is in reach. It's the nearest, and of two as near, the
-  one that you face. A run begins facing left, and only ← and → turn you.
+  one that you face. Your own run begins facing left, and only ← and → turn you.
 
 **Springs**
 
@@ -136,13 +136,13 @@ school's plan can be read.
   on, and no door changes unless it's due to swing shut.
 - In the air, a ring adds its own speed to yours, or nine tenths of it if it's going diagonally.
   Where two rings overlap, the later one carries you. The proof leaves out a move that something
-  solid blocks, or that takes you into a wall, and the rest of a tick once you're in a gate.
+  solid blocks, or that takes you into a wall.
 - A jump leaves jelly at the speed of a bounce, and hard ground at that of a plain jump. However you
   come down on something, jelly bounces you and anything else ends your fall. How high those speeds
   take you is only tested.
 
-Those last two rules are proved of a single step. That you keep your speed from one step to the next
-is only tested.
+Those last two rules are proved of a single step, and stop once you're in a gate. That you keep your
+speed from one step to the next is only tested.
 
 **The clock and the keys**
 
