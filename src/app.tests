@@ -1,5 +1,4 @@
-import ./plan { Plan }
-import ./samples { shed, shed_with_wall }
+import ./samples { plan_of, shed, shed_with_wall }
 
 fn app_after(commands: [Command]) -> App {
   var app = App.new()
@@ -94,7 +93,7 @@ test "an attempt that's given up leaves no ghost" {
   expect app.ghosts.by_level.is_empty()
 }
 
-fn own(text: Str) -> Level { Level.own("mine", Plan.new(text.lines())) }
+fn own(text: Str) -> Level { Level.own("mine", plan_of(text)) }
 
 test "levels with the same marks share a ghost, and one with any other mark has none" {
   var app = App.new([own(shed), own(shed_with_wall(":.")), own(shed)])

@@ -1,6 +1,8 @@
+import ./samples { Mark, draw_plan, school_of }
+
 const run = Controls { heading: 1 }
 
-fn attempt_at(plan: Str) -> Attempt { Attempt.new(Frozen.of(School.parse(plan))) }
+fn attempt_at(plan: Str) -> Attempt { Attempt.new(school_of(plan)) }
 
 test "reaching the gate is an escape, and the trail shows the way there" {
   var attempt = attempt_at("B@.G")
@@ -117,7 +119,6 @@ test "a door that swings shut just under the pupil's feet is a landing" {
   expect attempt.pupil.at == Spot { x: 14, y: 1 } and attempt.pupil.rise == rise
 }
 
-type Mark = Int where 0 <= it < 8
 type Ticks = Int where 1 <= it <= 30
 data Move { controls: Controls, swings: Bool, ticks: Ticks }
 
@@ -125,9 +126,7 @@ test "in any school, a wall only ever puts the pupil back where they came in" (
   cells: [[Mark; 7]; 3],
   moves: [Move; 12],
 ) {
-  var marks = cells.map(row => row.map(mark => "...#:=Dd".char_list()[mark]))
-  (marks[0][0], marks[2][2]) = ('B', '@')
-  var attempt = attempt_at(marks.map(row => row.map(mark => "{mark}").join("")).join("\n"))
+  var attempt = attempt_at(draw_plan(cells, "...#:=Dd", [('B', 0, 0), ('@', 2, 2)]))
   var last_open = attempt.pupil.at
   for move in moves {
     if move.swings { attempt.swing_door() }
@@ -152,11 +151,9 @@ test "in any row of doors, each shuts 60 ticks after it's opened, or once the pu
   cells: [Mark; 7],
   moves: [Move; 24],
 ) {
-  var marks = cells.map(mark => "...#:DDd".char_list()[mark])
-  (marks[2], marks[3]) = ('D', '@')
-  row = marks.map(mark => "{mark}").join("")
+  row = draw_plan([cells], "...#:DDd", [('D', 2, 0), ('@', 3, 0)])
   var attempt = attempt_at("{row.replace("@", "B")}\n{row}")
-  var are_open = marks.map(mark => mark is '.' | '@' | 'd'), ticks_left = Map<Int, Int>()
+  var are_open = row.char_list().map(mark => mark is '.' | '@' | 'd'), ticks_left = Map<Int, Int>()
   var last_open = 3
   for move in moves {
     if move.swings and attempt.door_in_reach() is some(door) {

@@ -1,8 +1,7 @@
-import ./plan { Plan }
+import ./samples { plan_of, shed }
 
 fn is_real_in_shed(moves: [Move], ticks: Size) -> Bool {
-  shed = Plan.new(["#B...#....", "#..@.#...G", "=========="])
-  Escape { moves: copy moves, ticks }.is_real(shed.school)
+  Escape { moves: copy moves, ticks }.is_real(plan_of(shed).school)
 }
 
 test "an escape is real only if its keys get out in just its time" {

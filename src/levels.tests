@@ -4,7 +4,7 @@ import ./attempt { Attempt }
 import ./grid { Spot }
 import ./pupil { Controls, Pupil }
 import ./routes
-import ./samples { shed }
+import ./samples { plan_of, shed }
 import ./school { Door, School }
 import ./world { World, stroke_ticks }
 
@@ -22,7 +22,7 @@ const names_in_use: List<(Text, u32)> = [
 const retired_names: List<Text> = []
 
 // Draws the plan again from the school, so that this also notices a change in how plans are read.
-fn plan_of(school: School) -> Text {
+fn redrawn(school: School) -> Text {
   var plan = ""
   for y, row in school.tiles.rows {
     for x, tile in row {
@@ -46,7 +46,7 @@ fn plan_of(school: School) -> Text {
 test "a level whose plan changes gets a new name" {
   level = each(BuiltIn.all)
   checksums = names_in_use.filter(((name, _)) => name == level.name).map(entry => entry.1)
-  expect checksums == [crc.crc32(0, plan_of(level.plan().school))]
+  expect checksums == [crc.crc32(0, redrawn(level.plan().school))]
 }
 
 test "no level loses its ghosts by being renamed unawares" {
@@ -55,7 +55,7 @@ test "no level loses its ghosts by being renamed unawares" {
   }
 }
 
-fn name_of(text: Str) -> Text { name_for(Plan.new(text.lines())) }
+fn name_of(text: Str) -> Text { name_for(plan_of(text)) }
 
 test "a plan with the marks of one of the four has its name, and so its ghost" {
   built_in = each(BuiltIn.all)
@@ -66,7 +66,7 @@ test "a plan with the marks of one of the four has its name, and so its ghost" {
 
 // Ghosts are saved under this, so it can't change.
 test "any other plan's name is its marks, whatever its title" {
-  level = Level.own(each("shed", "infants"), Plan.new(shed.lines()))
+  level = Level.own(each("shed", "infants"), plan_of(shed))
   expect level.name == "#B...#....\n#..@.#...G\n=========="
 }
 

@@ -1,8 +1,8 @@
 import ./levels { BuiltIn }
-import ./school { School }
+import ./samples { school_of }
 
 fn picture_after(plan: Str, ticks: Int, size: (Int, Int), signs: [Sign] = []) -> List<Text> {
-  var world = World.new(Frozen.of(School.parse(plan))), frame = Frame.new(size)
+  var world = World.new(school_of(plan)), frame = Frame.new(size)
   for _ in 0..ticks { world.tick() }
   camera = Camera.following(world.school.start, world, frame)
   draw_school(edit frame, camera, world, signs)
@@ -45,14 +45,14 @@ test "the camera keeps the pupil in sight" (focus: u8, beyond: u8, spare: u8) {
 }
 
 test "a ghost is drawn only inside the school" (at: Spot) {
-  world = World.new(Frozen.of(School.parse("B@")))
+  world = World.new(school_of("B@"))
   var frame = Frame.new((20, 5))
   draw_ghost(edit frame, Camera { left: -3, top: -2 }, world, at)
   expect frame.text().contains("°°") == (0 <= at.x < 2 and at.y == 0)
 }
 
 test "a large screen has sky above the school, and earth below" {
-  world = World.new(Frozen.of(School.parse("B@\n==")))
+  world = World.new(school_of("B@\n=="))
   var frame = Frame.new((20, 6))
   draw_school(edit frame, Camera.following(world.school.start, world, frame), world, [])
   expect frame.runs().map(row => row[0].style.background) == [sky, sky, sky, earth, earth, earth]

@@ -1,4 +1,4 @@
-fn plan_of(text: Str) -> Plan { Plan.new(text.lines()) }
+import ./samples { plan_of }
 
 fn fault_in(text: Str) -> Text? {
   _ = plan_of(text) catch fault { return fault.describe() }

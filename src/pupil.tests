@@ -1,5 +1,5 @@
 import ./ring { straight_ticks }
-import ./school { School }
+import ./samples { school_of }
 import ./world { World }
 
 const wait = Controls {}
@@ -10,7 +10,7 @@ const leap = Controls { heading: 1, jumps: true }
 type Scene { world: World, pupil: Pupil }
 
 fn Scene.new(rows: [Str]) -> Scene {
-  school = Frozen.of(School.parse(rows.join("\n")))
+  school = school_of(rows.join("\n"))
   Scene { world: World.new(school), pupil: Pupil.new(school.start) }
 }
 

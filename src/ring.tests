@@ -1,8 +1,9 @@
 import ./plain_sound
+import ./samples { Mark, draw_plan, school_of }
 
 // Returns a ring that has spread for this long, while nobody touched the doors.
 fn ring_after(plan: Str, ticks: Int) -> Ring {
-  school = School.parse(plan)
+  school = school_of(plan)
   var ring = Ring.strike(school)
   for _ in 0..ticks { ring.spread(school, school.doors_left_open) }
   ring
@@ -30,7 +31,7 @@ test "sound goes round a shut door if that's quicker" {
 }
 
 test "opening a door lets out the sound that it holds" {
-  school = School.parse("BD@")
+  school = school_of("BD@")
   var ring = ring_after("BD@", 10)
   for _ in 0..5 { ring.spread(school, Set.of([1])) }
   expect ring.touch(school.start)?.arrived == 15
@@ -41,16 +42,15 @@ test "a cell is soft for 24 ticks from when the sound reaches it" {
   expect (ring_after("B@#", age).touch(Spot { x: 2, y: 0 }) is not none) == (8 <= age < 32)
 }
 
-type Mark = Int where 0 <= it < 7
 type SwingTime = Int where 1 <= it <= 120
 
 const model_ticks = 240
 
 // Every door is shut at first, and they all swing at each of `swings`.
 test "cells soften as a plain search says" (cells: [[Mark; 6]; 3], swings: List<SwingTime>) {
-  var marks = cells.map(row => row.map(mark => "..D#=:D".char_list()[mark]))
-  (marks[0][0], marks[2][5]) = ('B', '@')
-  school = School.parse(marks.map(row => row.map(mark => "{mark}").join("")).join("\n"))
+  plan = draw_plan(cells, "..D#=:D.", [('B', 0, 0), ('@', 5, 2)])
+  school = school_of(plan)
+  marks = plan.lines().map(line => line.char_list())
   expected = plain_sound.arrivals(marks, 0, (_, _, now) => swings.count(at => at <= now) % 2 == 1)
 
   var ring = Ring.strike(school), has_faded = false

@@ -1,4 +1,11 @@
-// The plans that many tests share.
+// The plans that many tests share, and the ways to make a school from one.
+import ./plan { Plan }
+import ./school { School }
+
+pub fn plan_of(text: Str) -> Plan { Plan.new(text.lines()) }
+
+// The text needn't keep all the rules for a plan, so it can do without a gate.
+pub fn school_of(text: Str) -> Frozen<School> { Frozen.of(School.parse(text)) }
 
 pub const shed = "#B...#....\n#..@.#...G\n==========\n"
 
@@ -14,3 +21,17 @@ pub fn pit(depth: Int) -> Text {
 
 // The only way into its shaft is through the gate.
 pub const drop = "@.B...G\n===...G\n======.\n======.\n=======\n"
+
+// A cell of a generated plan, as a position in a palette of eight marks.
+pub type Mark = Int where 0 <= it < 8
+
+// Draws each cell from the palette, apart from the `fixed` marks, which each have an x and a y.
+pub fn draw_plan<columns, lines>(
+  cells: [[Mark; columns]; lines],
+  palette: Str,
+  fixed: [(Char, Int, Int)],
+) -> Text {
+  var marks = cells.map(row => row.map(mark => palette.char_list()[mark]))
+  for (mark, x, y) in fixed { marks[y][x] = mark }
+  marks.map(row => row.map(mark => "{mark}").join("")).join("\n")
+}

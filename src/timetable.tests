@@ -1,4 +1,5 @@
 import ./levels { BuiltIn }
+import ./samples { Mark, draw_plan, school_of }
 
 // Compares every cell and those just outside, at every tick until the rings have settled and
 // beyond.
@@ -19,13 +20,9 @@ fn expect_same_as_world(school: Frozen<School>) {
   }
 }
 
-type Mark = Int where 0 <= it < 8
-
 test "in any school, the timetable is what the world does" (cells: [[Mark; 7]; 3]) {
-  var marks = cells.map(row => row.map(mark => "..G#:=Dd".char_list()[mark]))
-  (marks[0][0], marks[2][2]) = ('B', '@')
-  plan = marks.map(row => row.map(mark => "{mark}").join("")).join("\n")
-  expect_same_as_world(Frozen.of(School.parse(plan)))
+  plan = draw_plan(cells, "..G#:=Dd", [('B', 0, 0), ('@', 2, 2)])
+  expect_same_as_world(school_of(plan))
 }
 
 test "the timetable is what the world does, with many rings at once" {
@@ -33,7 +30,7 @@ test "the timetable is what the world does, with many rings at once" {
 }
 
 test "the rings have settled only once the sound has got everywhere" {
-  timetable = Timetable.new(Frozen.of(School.parse("BDDD@#")))
+  timetable = Timetable.new(school_of("BDDD@#"))
   wall = Spot { x: 5, y: 0 }
   expect Instant { timetable, now: 60 }.stuff(wall) == :hard
   expect Instant { timetable, now: 140 }.stuff(wall) == :jelly_wall and timetable.settled >= 140

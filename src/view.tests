@@ -3,9 +3,7 @@ import ./attempt { Attempt }
 import ./ghosts { Ghosts }
 import ./grid { Spot }
 import ./levels { BuiltIn }
-import ./plan { Plan }
-import ./samples { drop, porch }
-import ./school { School }
+import ./samples { Mark, draw_plan, drop, plan_of, porch, school_of }
 
 const right = "\x1b[C"
 const left = "\x1b[D"
@@ -313,7 +311,7 @@ test "R turns watching into a run of my own, in which W does nothing" {
 
 // A player who has opened a school of their own.
 fn Player.at(plan: Str) -> Player {
-  var player = Player { ..Player.new(), app: App.new([Level.own("mine", Plan.new(plan.lines()))]) }
+  var player = Player { ..Player.new(), app: App.new([Level.own("mine", plan_of(plan))]) }
   _ = player.type_keys("{up}\r")
   player
 }
@@ -493,7 +491,6 @@ test "D works the left of two doors until an arrow is pressed in this run" {
   expect player.open_doors() == [1]
 }
 
-type Mark = Int where 0 <= it < 6
 type Step = left | right | stop | door | pause | wait
 
 // The column of the door that D should work. It looks ever further off, first the way that's faced.
@@ -514,9 +511,8 @@ test "in any row, D and its line are for the nearest door, and then the one that
   cells: [Mark; 9],
   steps: [Step; 20],
 ) {
-  row = cells.map(mark => "{"...#Dd".char_list()[mark]}").join("")
-  corridor = "{row[..4]}@{row[5..]}"
-  school = Frozen.of(School.parse("B........\n=========\n{corridor}"))
+  corridor = draw_plan([cells], "...#Dd.D", [('@', 4, 0)])
+  school = school_of("B........\n=========\n{corridor}")
   app = App.new()
   var play = Play { attempt: Attempt.new(school), rival: none }, facing = -1
   for step in steps {

@@ -1,8 +1,9 @@
 import ./plain_sound
+import ./samples { Mark, draw_plan, school_of }
 
 type DoorNumber = Int where 1 <= it <= 3
 
-fn world_of(plan: Str) -> World { World.new(Frozen.of(School.parse(plan))) }
+fn world_of(plan: Str) -> World { World.new(school_of(plan)) }
 
 test "every stroke softens a wall for the same time" {
   var world = world_of("B@#")
@@ -129,16 +130,13 @@ fn expect_plain_sound(plan: Str, swings: [Swing], has_springs: Bool, ticks: Int)
   }
 }
 
-type Mark = Int where 0 <= it < 8
 type SwingTime = Int where 1 <= it <= 300
 
 test "every stroke softens cells as a plain search says, whichever doors are worked" (
   cells: [[Mark; 8]; 2],
   swings: [(DoorNumber, SwingTime); 12],
 ) {
-  var marks = cells.map(row => row.map(mark => "..DDDd#:".char_list()[mark]))
-  (marks[0][0], marks[1][7]) = ('B', '@')
-  plan = marks.map(row => row.map(mark => "{mark}").join("")).join("\n")
+  plan = draw_plan(cells, "..DDDd#:", [('B', 0, 0), ('@', 7, 1)])
   for has_springs in [false, true] {
     expect_plain_sound(plan, swings.map(((door, tick)) => Swing { door, tick }), has_springs, 400)
   }
