@@ -1,6 +1,12 @@
 // Helpers for tests that run the real main on a simulated machine, with a terminal of 80 by 24.
 import extra/tui
 import server/scenarios { HostProcess, start_command, wait }
+import ./main
+
+// Runs a scene on a machine that has the game, and these files.
+pub fn with_files(files: [(Str, [u8])], scene: fn()) {
+  scenarios.run(main.main, autostart: false, settings: ["HOME=/home/pupil"], files: files, scene)
+}
 
 pub fn start_game(arguments: Str = "") -> HostProcess {
   game = start_command(arguments, has_terminal: true)

@@ -4,6 +4,7 @@ import system { FakeDisk, FakeEnv, FileKind, FsError }
 import tasks
 import ./ghosts { Ghost }
 import ./grid { Spot }
+import ./samples { cut_short }
 
 with Env = FakeEnv { vars: Map.of_pairs([("XDG_STATE_HOME", "/state")]), arguments: [] },
   Fs, Disk, FileInfo, FileControl = FakeDisk.new()
@@ -96,8 +97,6 @@ test "whatever fails, a save that succeeded is kept and no best gets slower" {
   best = load().by_level.get("gym")?.ticks() else panic("the ghost is gone")
   expect 4 <= best <= if outcomes[0] { 4 } else if outcomes[1] { 5 } else { 6 }
 }
-
-const cut_short = `{"by_level":{"gym"`
 
 fn file_named(name: Str) -> List<u8>? { Fs.files.get("/state/jelly-bell/{name}") }
 

@@ -3,8 +3,8 @@ import sockets { FakeSignals }
 import system { FakeDisk, FakeEnv, FakeLog, FakeStdin, FakeStdout }
 import tasks
 import unix { FakeTerminal }
-
-const ghost_path = "/home/pupil/.local/state/jelly-bell/ghosts.json"
+import ./keyboard { down, right }
+import ./samples { ghost_folder, ghost_path }
 
 with Env = FakeEnv { vars: Map.of_pairs([("HOME", "/home/pupil")]), arguments: [] },
   Fs, Disk, FileInfo, FileControl = FakeDisk.new(),
@@ -43,7 +43,7 @@ test "it says so if there's no terminal" {
 
 // Opens the first level, and for 20 seconds runs right and keeps jumping, which gets out of it.
 fn type_an_escape() {
-  Stdin.after(1s, "\r\x1b[C")
+  Stdin.after(1s, "\r{right}")
   for press in 0..100 { Stdin.after(1025ms + 200ms * press, " ") }
 }
 
@@ -59,7 +59,7 @@ test "an escape is saved, and is the ghost in the next game" {
   expect main() == 0 and has_shown_an_escape() and not Stdout.out.contains("°°")
   expect Fs.files.has(ghost_path) and saved_ticks() is not none
 
-  Stdin.after(1s, "\r\x1b[B")
+  Stdin.after(1s, "\r{down}")
   Stdin.after(3s, "q")
   expect main() == 0 and Stdout.out.contains("°°")
 }
@@ -86,10 +86,14 @@ test "a full disk is reported, on the screen and at the end" {
   expect Log.lines == ["jelly-bell: can't save your ghost: \"{ghost_path}\": the disk is full"]
 }
 
+fn plant_ghost_file(contents: Str) {
+  io.make_folders(ghost_folder)
+  Fs.files[ghost_path] = copy contents.bytes
+}
+
 test "a file that can't be opened is reported and left alone, and the game can still be played" {
   run_as_written()
-  io.make_folders("/home/pupil/.local/state/jelly-bell")
-  Fs.files[ghost_path] = copy "shopping list".bytes
+  plant_ghost_file("shopping list")
   Fs.denied = [ghost_path]
   type_an_escape()
   Stdin.after(22s, "q")
@@ -100,8 +104,7 @@ test "a file that can't be opened is reported and left alone, and the game can s
 test "a damaged file is set aside, or left alone if there's no room to keep it" {
   run_as_written()
   damaged = each("shopping list", `{"by_level":{"infants":{"trail":[]}}}`)
-  io.make_folders("/home/pupil/.local/state/jelly-bell")
-  Fs.files[ghost_path] = copy damaged.bytes
+  plant_ghost_file(damaged)
   is_full = each(false, true)
   if is_full { Fs.free_bytes = 0 }
   type_an_escape()

@@ -1,28 +1,11 @@
 // Whole games that are given plan files.
 import server/scenarios { CommandResult, HostProcess, read_file, run_command, write_file }
-import ./games { press, quit, screen, start_game }
+import ./games { press, quit, screen, start_game, with_files }
+import ./keyboard { down, escape, left, right, up }
 import ./levels { BuiltIn }
-import ./main
-import ./samples { pit, porch, shed, shed_with_wall }
+import ./samples { ghost_path, pit, porch, shed, shed_with_wall }
 
 with scenarios
-
-const ghost_path = "/home/pupil/.local/state/jelly-bell/ghosts.json"
-
-const right = "\x1b[C"
-const up = "\x1b[A"
-const down = "\x1b[B"
-const escape = "\x1b"
-
-fn with_shed(scene: fn()) {
-  scenarios.run(
-    main.main,
-    autostart: false,
-    settings: ["HOME=/home/pupil"],
-    files: [("shed.txt", shed)],
-    scene,
-  )
-}
 
 // The menu's lines for the schools, with one space between their words.
 fn menu(game: HostProcess) -> List<Text> {
@@ -39,7 +22,7 @@ fn expect_out_in(time: Str, game: HostProcess) {
 }
 
 test "a file's school follows the four, and its escape is the ghost in the next game" {
-  with_shed(() => {
+  with_files([("shed.txt", shed)], () => {
     game = start_game("shed.txt")
     expect menu(game)[4..] == ["shed best - to beat 1.55s"]
     expect_out_in("1.65s", game)
@@ -51,7 +34,7 @@ test "a file's school follows the four, and its escape is the ghost in the next 
 }
 
 test "a best follows the marks, through a new name and an edit that's undone" {
-  with_shed(() => {
+  with_files([("shed.txt", shed)], () => {
     expect_out_in("1.65s", start_game("shed.txt"))
     write_file("hut.txt", "{shed}\n".replace("\n", "\r\n"))
     expect menu(start_game("hut.txt"))[4].starts_with("hut best 1.65s")
@@ -66,12 +49,16 @@ test "a best follows the marks, through a new name and an edit that's undone" {
   })
 }
 
+// Writes out a file with one ghost, as every version of the game has. `key` is spelled as in JSON.
+fn ghost_file_of(key: Str, trail: [(Int, Int)]) -> Text {
+  spots = trail.map(((x, y)) => `{"x":` + "{x}" + `,"y":` + "{y}}").join(",")
+  `{"by_level":{"` + key + `":{"trail":[` + spots + "]}}}"
+}
+
 test "a ghost from an earlier version stays with its marks, and not with its name" {
   set_time_limit(120s)
-  with_shed(() => {
-    trail = List.filled(142, `{"x":8,"y":13}`[..]).join(",")
-    write_file(ghost_path, `{"by_level":{"infants":{"trail":[` + trail + "]}}}")
-    write_file("infants.txt", shed)
+  saved = ghost_file_of("infants", List.filled(142, (8, 13)))
+  with_files([(ghost_path, saved), ("infants.txt", shed)], () => {
     game = start_game("infants.txt")
     expect menu(game)[4].starts_with("infants best -")
     expect_out_in("1.65s", game)
@@ -85,12 +72,9 @@ test "a ghost from an earlier version stays with its marks, and not with its nam
 
 // It opened the door at the start, and ran at 3.00s.
 test "a best from before the springs is kept, and its ghost still runs through the door" {
-  with_shed(() => {
-    columns = List.filled(61, 2) + [2, 3, 3, 4, 4, 4, 5, 5, 6, 6, 6, 7, 7, 8, 8, 8, 9]
-    trail = columns.map(x => `{"x":` + "{x}" + `,"y":1}`).join(",")
-    saved = `{"by_level":{"B...#.....\n..@.D....G\n==========":{"trail":[` + trail + "]}}}"
-    write_file(ghost_path, saved)
-    write_file("porch.txt", porch)
+  columns = List.filled(61, 2) + [2, 3, 3, 4, 4, 4, 5, 5, 6, 6, 6, 7, 7, 8, 8, 8, 9]
+  saved = ghost_file_of(`B...#.....\n..@.D....G\n==========`, columns.map(x => (x, 1)))
+  with_files([(ghost_path, saved), ("porch.txt", porch)], () => {
     game = start_game("porch.txt")
     expect menu(game).map(line => line.cut_text("to beat ").1 else "")
       == ["7.05s", "12.05s", "21.00s", "14.45s", "1.65s"]
@@ -109,11 +93,9 @@ test "a best from before the springs is kept, and its ghost still runs through t
 
 // It rose through the gate's top cell at 8.20s, and fell back in.
 test "a best whose ghost went through a gate is kept, and that ghost runs to its end" {
-  with_shed(() => {
-    spots = List.filled(164, (37, 7)) + List.filled(22, (38, 6)) + [(38, 7)]
-    trail = spots.map(((x, y)) => `{"x":` + "{x}" + `,"y":` + "{y}}").join(",")
-    saved = `{"by_level":{"infants":{"trail":[` + trail + "]}}}"
-    write_file(ghost_path, saved)
+  trail = List.filled(164, (37, 7)) + List.filled(22, (38, 6)) + [(38, 7)]
+  saved = ghost_file_of("infants", trail)
+  with_files([(ghost_path, saved)], () => {
     game = start_game()
     expect menu(game)[0] == "> The Infants best 9.30s to beat 7.05s"
 
@@ -125,48 +107,33 @@ test "a best whose ghost went through a gate is kept, and that ghost runs to its
   })
 }
 
-test "a school that isn't fair is refused" {
-  (plan, fault) = each(
-    (shed_with_wall("##"), "the search found no way out"),
-    (
-      pit(10),
-      "line 13, column 7: a dead end: you can get here, and the search found no way out again",
-    ),
-  )
-  with_shed(() => {
-    write_file("plan.txt", plan)
-    expect run_command("plan.txt")
-      == CommandResult { exit_code: 2, stderr: "jelly-bell: plan.txt: {fault}\n" }
-  })
-}
-
-test "a refusal says that doors weren't tried, if the plan has one" {
+test "a school that isn't fair is refused, with a word about doors if it has one" {
   hall = "B.@.DD.G\n========\n"
   well = pit(10).replace(".B", "dB")
   no_way_out = "the search found no way out"
   dead_end = "line 13, column 7: a dead end: you can get here, and {no_way_out} again"
   (plan, fault) = each(
-    (Text(hall), "{no_way_out} (it never works a door)"),
+    (shed_with_wall("##"), Text(no_way_out)),
     (hall.replace("DD", "##"), Text(no_way_out)),
+    (Text(hall), "{no_way_out} (it never works a door)"),
+    (pit(10), dead_end),
     (well, "{dead_end} (it never works a door)"),
   )
-  with_shed(() => {
-    write_file("plan.txt", plan)
+  with_files([("plan.txt", plan)], () => {
     expect run_command("plan.txt")
       == CommandResult { exit_code: 2, stderr: "jelly-bell: plan.txt: {fault}\n" }
   })
 }
 
 test "a grille lets the sound through to a second layer of wall" {
-  with_shed(() => {
-    write_file("shed.txt", shed_with_wall(":#"))
+  with_files([("shed.txt", shed_with_wall(":#"))], () => {
     expect_out_in("1.85s", start_game("shed.txt"))
   })
 }
 
 test "each refused file has a line, and the game doesn't start" {
   ghosts = each(none, some("not even ghosts"))
-  with_shed(() => {
+  with_files([("shed.txt", shed)], () => {
     if ghosts is some(contents) { write_file(ghost_path, contents) }
     write_file("x.txt", shed.replace("G", "X"))
     write_file("quiet.txt", shed.replace("B", "."))
@@ -185,9 +152,7 @@ fn widened_shed(columns: Int) -> Text {
 }
 
 test "a shed of 100 columns is accepted, and one of 101 isn't" {
-  with_shed(() => {
-    write_file("wide.txt", widened_shed(100))
-    write_file("wider.txt", widened_shed(101))
+  with_files([("wide.txt", widened_shed(100)), ("wider.txt", widened_shed(101))], () => {
     expect_out_in("1.65s", start_game("wide.txt"))
     expect run_command("wider.txt") == CommandResult {
       exit_code: 2,
@@ -198,7 +163,7 @@ test "a shed of 100 columns is accepted, and one of 101 isn't" {
 
 test "the last of 30 files is in sight, however long its name, and Enter after it goes to the menu" {
   set_time_limit(120s)
-  with_shed(() => {
+  with_files([], () => {
     names = List.filled_by(30, n => "{n + 1}-{"学校".repeat(n)}.txt")
     for name in names { write_file(name, shed) }
     game = start_game(names.join(" "))
@@ -212,8 +177,7 @@ test "the last of 30 files is in sight, however long its name, and Enter after i
 }
 
 test "Enter after an escape from Big School opens the first file's school" {
-  with_shed(() => {
-    write_file("pit.txt", pit(4))
+  with_files([("shed.txt", shed), ("pit.txt", pit(4))], () => {
     game = start_game("shed.txt pit.txt")
     press(game, "{down}{down}{down}\r{right}", 25ms)
     for move in BuiltIn.big_school.level().to_beat.moves {
@@ -227,8 +191,7 @@ test "Enter after an escape from Big School opens the first file's school" {
 }
 
 test "games that are open at once, each with a file of its own, both keep their bests" {
-  with_shed(() => {
-    write_file("hut.txt", shed_with_wall(":#"))
+  with_files([("shed.txt", shed), ("hut.txt", shed_with_wall(":#"))], () => {
     games = [start_game("shed.txt"), start_game("hut.txt")]
     for game in games { game.type_text("{up}\r{right}") }
     scenarios.wait(3s)
@@ -239,11 +202,11 @@ test "games that are open at once, each with a file of its own, both keep their 
 }
 
 test "watching The Gym takes the time that the menu gave, and leaves no ghost" {
-  with_shed(() => {
+  with_files([], () => {
     game = start_game()
     expect menu(game)[1] == "The Gym best - to beat 12.05s"
     press(game, "{down}w", 3s)
-    press(game, "\x1b[Dd", 10s)
+    press(game, "{left}d", 10s)
     expect screen(game).contains("time  12.05s") and screen(game).contains("That's the gate")
     press(game, "r{down}")
     expect not screen(game).contains("watching") and not screen(game).contains("°°")
@@ -252,7 +215,7 @@ test "watching The Gym takes the time that the menu gave, and leaves no ghost" {
 }
 
 test "a file's time to beat can be watched too" {
-  with_shed(() => {
+  with_files([("shed.txt", shed)], () => {
     game = start_game("shed.txt")
     press(game, "{up}w", 3s)
     expect screen(game).contains("time   1.55s") and screen(game).contains("That's the gate")
@@ -282,8 +245,7 @@ test "an escape is measured against a better one that another game has saved" {
     (true, 21, 17, "Out in 0.85s, a new best by 0.20s!"),
     (false, 17, 21, "Out in 1.05s, 0.20s off your best."),
   )
-  with_shed(() => {
-    write_file("porch.txt", porch)
+  with_files([("porch.txt", porch)], () => {
     if has_best { expect_out_in("1.75s", start_game("porch.txt")) }
     (first, second) = (start_at_porch(), start_at_porch())
     escape_from_porch(first, first_ticks)
@@ -313,8 +275,7 @@ test "in any order of escapes in two games, each is measured against the best th
 ) {
   set_time_limit(120s)
   run_as_written()
-  with_shed(() => {
-    write_file("porch.txt", porch)
+  with_files([("porch.txt", porch)], () => {
     games = [start_at_porch(), start_at_porch()]
     var known: [Int?; 2] = [none, none], saved: Int? = none
     for turn, (n, lag) in escapes {

@@ -1,4 +1,4 @@
-// The plans that many tests share, and the ways to make a school from one.
+// The plans and ghost files that many tests share, and the ways to make a school from a plan.
 import ./plan { Plan }
 import ./school { School }
 
@@ -35,3 +35,10 @@ pub fn draw_plan<columns, lines>(
   for (mark, x, y) in fixed { marks[y][x] = mark }
   marks.map(row => row.map(mark => "{mark}").join("")).join("\n")
 }
+
+// Where the ghosts are kept if HOME is /home/pupil.
+pub const ghost_folder = "/home/pupil/.local/state/jelly-bell"
+pub const ghost_path: Text = "{ghost_folder}/ghosts.json"
+
+// A damaged ghost file.
+pub const cut_short = `{"by_level":{"gym"`

@@ -2,29 +2,12 @@
 // a terminal of its own.
 import json
 import server/scenarios { HostProcess, main_host, read_file, write_file }
-import ./games { press, quit, screen, start_game }
+import ./games { press, quit, screen, start_game, with_files }
 import ./ghosts { Ghosts }
-import ./main
+import ./keyboard { down, escape, right }
+import ./samples { cut_short, ghost_folder, ghost_path }
 
 with scenarios
-
-const folder = "/home/pupil/.local/state/jelly-bell"
-const ghost_path = "/home/pupil/.local/state/jelly-bell/ghosts.json"
-const cut_short = `{"by_level":{"gym"`
-
-const right = "\x1b[C"
-const down = "\x1b[B"
-const escape = "\x1b"
-
-fn with_ghost_file(contents: Str, scene: fn()) {
-  scenarios.run(
-    main.main,
-    autostart: false,
-    settings: ["HOME=/home/pupil"],
-    files: [(ghost_path, contents)],
-    scene,
-  )
-}
 
 fn escape_from_infants(game: HostProcess) {
   press(game, "\r{right}", 25ms)
@@ -42,7 +25,7 @@ fn escape_from_gym(game: HostProcess) {
 
 fn names_in_folder() -> List<Text> {
   paths = main_host().edit_disk(disk => disk.files.keys())
-  paths.filter_map(path => path.strip_prefix("{folder}/").map(name => Text(name))).sorted()
+  paths.filter_map(path => path.strip_prefix("{ghost_folder}/").map(name => Text(name))).sorted()
 }
 
 fn saved_levels() -> List<Text> {
@@ -50,7 +33,7 @@ fn saved_levels() -> List<Text> {
 }
 
 test "the menu names a damaged file, and quitting leaves it alone" {
-  with_ghost_file("", () => {
+  with_files([(ghost_path, "")], () => {
     game = start_game()
     expect [ghost_path, "damaged", "set aside"].all(words => screen(game).contains(words))
     expect quit(game) == 0 and names_in_folder() == ["ghosts.json"] and read_file(ghost_path) == ""
@@ -58,11 +41,11 @@ test "the menu names a damaged file, and quitting leaves it alone" {
 }
 
 test "an escape sets a damaged file aside, and is the ghost in the next game" {
-  with_ghost_file(cut_short, () => {
+  with_files([(ghost_path, cut_short)], () => {
     game = start_game()
     escape_from_infants(game)
     expect screen(game).contains("ghosts.damaged-1.json")
-    expect read_file("{folder}/ghosts.damaged-1.json") == cut_short
+    expect read_file("{ghost_folder}/ghosts.damaged-1.json") == cut_short
     press(game, escape)
     menu = screen(game)
     expect menu.contains("> The Infants") and not menu.contains("ghosts") and quit(game) == 0
@@ -75,7 +58,7 @@ test "an escape sets a damaged file aside, and is the ghost in the next game" {
 }
 
 test "only the escape that set the file aside says so" {
-  with_ghost_file(cut_short, () => {
+  with_files([(ghost_path, cut_short)], () => {
     game = start_game()
     escape_from_infants(game)
     press(game, escape)
@@ -85,30 +68,30 @@ test "only the escape that set the file aside says so" {
 }
 
 test "a damaged file gets the lowest number that's free" {
-  with_ghost_file(cut_short, () => {
-    write_file("{folder}/ghosts.damaged-1.json", "first")
-    write_file("{folder}/ghosts.damaged-3.json", "third")
+  with_files([(ghost_path, cut_short)], () => {
+    write_file("{ghost_folder}/ghosts.damaged-1.json", "first")
+    write_file("{ghost_folder}/ghosts.damaged-3.json", "third")
     game = start_game()
     escape_from_infants(game)
     expect screen(game).contains("ghosts.damaged-2.json")
     for (number, contents) in [(1, "first"), (2, cut_short), (3, "third")] {
-      expect read_file("{folder}/ghosts.damaged-{number}.json") == contents
+      expect read_file("{ghost_folder}/ghosts.damaged-{number}.json") == contents
     }
   })
 }
 
 test "a file that's damaged while the game is open costs none of its bests" {
-  with_ghost_file(`{"by_level":{"gym":{"trail":[{"x":8,"y":8}]}}}`, () => {
+  with_files([(ghost_path, `{"by_level":{"gym":{"trail":[{"x":8,"y":8}]}}}`)], () => {
     game = start_game()
     write_file(ghost_path, "")
     escape_from_infants(game)
-    expect read_file("{folder}/ghosts.damaged-1.json") == ""
+    expect read_file("{ghost_folder}/ghosts.damaged-1.json") == ""
     expect saved_levels() == ["gym", "infants"]
   })
 }
 
 test "two games that start on one damaged file both keep their bests" {
-  with_ghost_file(cut_short, () => {
+  with_files([(ghost_path, cut_short)], () => {
     (first, second) = (start_game(), start_game())
     escape_from_infants(first)
     escape_from_gym(second)

@@ -2,13 +2,9 @@
 import ./attempt { Attempt }
 import ./ghosts { Ghosts }
 import ./grid { Spot }
+import ./keyboard { down, escape, left, right, up }
 import ./levels { BuiltIn }
 import ./samples { Mark, draw_plan, drop, plan_of, porch, school_of }
-
-const right = "\x1b[C"
-const left = "\x1b[D"
-const up = "\x1b[A"
-const down = "\x1b[B"
 
 type Player { app: App, session: ui.Session, saves: Size = 0 }
 
@@ -103,7 +99,7 @@ test "each of the other keys does its job in a run, in either case" {
     ("dD", "D shuts the door"),
     ("pP", "Paused"),
     ("rR", "A shut door holds"),
-    ("\x1b", "> The Long Corridor"),
+    (escape, "> The Long Corridor"),
   )
   var player = Player.new()
   expect not player.type_keys("{down}{down}\r{right}", ticks: 5).contains(words)
@@ -125,7 +121,7 @@ test "any keys can be pressed, on a screen of any size" (
   rows: u8,
   presses: [Press; 16],
 ) {
-  keys = [right, left, up, down, " ", "d", "p", "r", "w", "\r", "\x1b", "x"]
+  keys = [right, left, up, down, " ", "d", "p", "r", "w", "\r", escape, "x"]
   var player = Player.new((columns / 2, rows / 4))
   for press in presses { _ = player.type_keys(keys[press], ticks: 1) }
   expect not player.session.has_quit()
@@ -155,7 +151,7 @@ test "each level opens with the pupil on the screen, at any size" (columns: u8, 
   for _ in BuiltIn.all {
     _ = player.type_keys("\r")
     expect player.sees_pupil()
-    _ = player.type_keys("\x1b")
+    _ = player.type_keys(escape)
     _ = player.type_keys(down)
   }
 }
@@ -290,7 +286,7 @@ test "only P ends a pause while watching, and Esc goes to the menu" {
   paused = player.type_keys("p{right} d", ticks: 5)
   expect [" 0.50s", "Paused", "You're watching"].all(words => paused.contains(words))
   expect player.type_keys("p", ticks: 5).contains(" 0.75s")
-  expect player.type_keys("\x1b").contains("> The Infants")
+  expect player.type_keys(escape).contains("> The Infants")
 }
 
 test "my ghost runs beside what I watch, and stays my best although it's slower" {
