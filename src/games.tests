@@ -1,6 +1,7 @@
 // Helpers for tests that run the real main on a simulated machine, with a terminal of 80 by 24.
 import extra/tui
 import server/scenarios { HostProcess, start_command, wait }
+import ./keyboard { right, up }
 import ./main
 
 // Runs a scene on a machine that has the game, and these files.
@@ -28,4 +29,18 @@ pub fn press(game: HostProcess, keys: Str, then_wait: Duration = 1s) {
 pub fn quit(game: HostProcess) -> Int? {
   game.type_text("q")
   game.wait_for_exit(1s)
+}
+
+// The menu's lines for the schools, with one space between their words.
+pub fn menu(game: HostProcess) -> List<Text> {
+  screen(game)
+    .lines()
+    .filter(line => line.contains(" best "))
+    .map(line => line.words().list().join(" "))
+}
+
+// Opens the last school, presses → and nothing else, and quits.
+pub fn expect_out_in(time: Str, game: HostProcess) {
+  press(game, "{up}\r{right}", 3s)
+  expect screen(game).contains("Out in {time}") and quit(game) == 0
 }
