@@ -1,54 +1,36 @@
-// A Session runs the view with no terminal.
 import ./attempt { Attempt }
-import ./ghosts { Ghosts }
 import ./grid { Spot }
 import ./keyboard { down, escape, left, right, up }
 import ./levels { BuiltIn }
-import ./samples { Mark, draw_plan, drop, plan_of, porch, school_of }
-
-type Player { app: App, session: ui.Session, saves: Size = 0 }
-
-fn Player.new(size: (Int, Int) = (80, 24)) -> Player {
-  Player { app: App.new(), session: ui.Session.new(size) }
-}
-
-// Types the keys, lets some ticks go by, and returns the text on the screen.
-fn Player.type_keys(edit self, keys: Str, ticks: Int = 0) -> Text {
-  @session.send_keys(keys, uses_alt: false)
-  for _ in 0..ticks {
-    _ = @render()
-    @session.advance(tick_time)
-  }
-
-  @render().text()
-}
-
-// A save that's due is made at once, and finds no other game's escapes.
-fn Player.render(edit self) -> Frame {
-  @session.render((edit provider) => with ui.View = edit provider {
-    show(edit @app)
-    if @app.storage == :save_due { (@app.storage, @saves) = (:up_to_date, @saves + 1) }
-  })
-}
+import ./player { Player }
+import ./samples { Mark, draw_plan, drop, porch, school_of }
 
 test "the menu lists the levels, and marks the chosen one" {
   var player = Player.new()
-  screen = player.type_keys(down)
+  player.type_keys(down)
+  screen = player.screen()
   expect BuiltIn.all.all(level => screen.contains(level.title)) and screen.contains("> The Gym")
-  expect player.type_keys(up).contains("> The Infants")
+  player.type_keys(up)
+  expect player.screen().contains("> The Infants")
 }
 
 test "a level opens with its whole hint, and the clock stopped" {
   level = each(BuiltIn.all)
   var player = Player.new()
-  screen = player.type_keys(down.repeat(Int(level)) + "\r", ticks: 5)
+  player.type_keys(down.repeat(Int(level)) + "\r")
+  player.wait(5)
+  screen = player.screen()
   expect screen.contains(level.hint) and screen.contains(" 0.00s") and screen.contains("Q quit")
 }
 
 test "the clock shows twenty ticks a second, until P pauses it" {
   var player = Player.new()
-  expect player.type_keys("\r{right}", ticks: 21).contains(" 1.05s")
-  screen = player.type_keys("P", ticks: 5)
+  player.type_keys("\r{right}")
+  player.wait(21)
+  expect player.screen().contains(" 1.05s")
+  player.type_keys("P")
+  player.wait(5)
+  screen = player.screen()
   expect screen.contains(" 1.05s") and screen.contains("Paused")
 }
 
@@ -56,17 +38,19 @@ test "the screen says when a wall has put the pupil back" {
   var player = Player.new()
 
   // The first wall is soft from tick 54 to 78, and this gets into it at 74.
-  _ = player.type_keys("\r{down}", ticks: 62)
-  expect player.type_keys(right, ticks: 16).contains("spat you out")
+  player.type_keys("\r{down}")
+  player.type_keys(right, at: 62)
+  expect player.screen_at(78).contains("spat you out")
 }
 
 test "the screen offers the door that's in reach" {
   var player = Player.new()
-  expect player.type_keys("{down}{down}\r{right}", ticks: 5).contains("D opens the door")
-  expect player.type_keys("d").contains("D shuts the door")
+  player.type_keys("{down}{down}\r{right}")
+  player.wait(5)
+  expect player.screen().contains("D opens the door")
+  player.type_keys("d")
+  expect player.screen().contains("D shuts the door")
 }
-
-fn Player.attempt(self) -> Attempt { @app.play?.attempt else panic("it's in the menu") }
 
 test "the arrows run, until another turns or stops the pupil" {
   (first, then, cells) = each(
@@ -80,14 +64,16 @@ test "the arrows run, until another turns or stops the pupil" {
     (right, " ", 4),
   )
   var player = Player.new()
-  _ = player.type_keys("{down}\r{first}", ticks: 5)
-  _ = player.type_keys(then, ticks: 5)
+  player.type_keys("{down}\r{first}")
+  player.type_keys(then, at: 5)
+  player.wait(5)
   expect player.attempt().pupil.at.x == BuiltIn.gym.plan().school.start.x + cells
 }
 
 test "Space and the up arrow each lift the pupil two cells, once" {
   var player = Player.new()
-  _ = player.type_keys("\r{each(" ", up)}", ticks: 22)
+  player.type_keys("\r{each(" ", up)}")
+  player.wait(22)
   start = BuiltIn.infants.plan().school.start
   var heights = player.attempt().trail.map(spot => start.y - spot.y)
   heights.dedup()
@@ -102,15 +88,19 @@ test "each of the other keys does its job in a run, in either case" {
     (escape, "> The Long Corridor"),
   )
   var player = Player.new()
-  expect not player.type_keys("{down}{down}\r{right}", ticks: 5).contains(words)
-  expect player.type_keys("{each(keys.char_list())}").contains(words)
+  player.type_keys("{down}{down}\r{right}")
+  player.wait(5)
+  expect not player.screen().contains(words)
+  player.type_keys("{each(keys.char_list())}")
+  expect player.screen().contains(words)
   expect not player.session.has_quit()
 }
 
 test "Q quits, from the menu or from a run" {
   var player = Player.new()
-  _ = player.type_keys(each("", "\r", "\r{right}", "\r{right}p"), ticks: 1)
-  _ = player.type_keys(each("q", "Q"))
+  player.type_keys(each("", "\r", "\r{right}", "\r{right}p"))
+  player.wait(1)
+  player.type_keys(each("q", "Q"))
   expect player.session.has_quit()
 }
 
@@ -123,7 +113,11 @@ test "any keys can be pressed, on a screen of any size" (
 ) {
   keys = [right, left, up, down, " ", "d", "p", "r", "w", "\r", escape, "x"]
   var player = Player.new((columns / 2, rows / 4))
-  for press in presses { _ = player.type_keys(keys[press], ticks: 1) }
+  for press in presses {
+    player.type_keys(keys[press])
+    player.wait(1)
+  }
+
   expect not player.session.has_quit()
 }
 
@@ -137,10 +131,11 @@ fn Player.sees_pupil(edit self) -> Bool {
 // The last size has room for one cell, between the clock and the two lines at the bottom.
 test "the pupil is on the screen at every tick of an escape, however small it is" {
   var player = Player.new(each((80, 24), (80, 12), (31, 24), (21, 7), (2, 4)))
-  _ = player.type_keys("\r")
+  player.type_keys("\r")
   while player.app.play?.phase != :escaped {
     expect player.sees_pupil()
-    _ = player.type_keys("{right} ", ticks: 1)
+    player.type_keys("{right} ")
+    player.wait(1)
   }
 
   expect player.sees_pupil()
@@ -149,27 +144,31 @@ test "the pupil is on the screen at every tick of an escape, however small it is
 test "each level opens with the pupil on the screen, at any size" (columns: u8, rows: u8) {
   var player = Player.new((2 + columns / 2, 4 + rows / 8))
   for _ in BuiltIn.all {
-    _ = player.type_keys("\r")
+    player.type_keys("\r")
     expect player.sees_pupil()
-    _ = player.type_keys(escape)
-    _ = player.type_keys(down)
+    player.type_keys(escape)
+    player.type_keys(down)
   }
 }
 
 test "the ghost is drawn where the pupil was at the same tick" {
   var player = Player.new(), places = List<Size?>()
-  var screen = player.type_keys("\r")
-  while not screen.contains("Out in") {
-    screen = player.type_keys("{right} ", ticks: 1)
-    places.push(place_of(screen, 'o', '>'))
+  player.type_keys("\r")
+  while not player.screen().contains("Out in") {
+    player.type_keys("{right} ")
+    player.wait(1)
+    places.push(place_of(player.screen(), 'o', '>'))
   }
 
-  _ = player.type_keys("r{down}", ticks: 5)
+  player.type_keys("r{down}")
+  player.wait(5)
   for place in places[5..] {
-    expect place_of(player.type_keys("", ticks: 1), '°', '°') == place
+    player.wait(1)
+    expect place_of(player.screen(), '°', '°') == place
   }
 
-  expect place_of(player.type_keys("", ticks: 1), '°', '°') is none
+  player.wait(1)
+  expect place_of(player.screen(), '°', '°') is none
 }
 
 // Returns where two marks are side by side, as a count of cells from the top left.
@@ -193,26 +192,21 @@ test "an escape is compared with the best before it" {
 
 test "a narrow screen still shows the time" {
   var player = Player.new((50, 14))
-  expect player.type_keys("\r").contains("time   0.00s   best       -")
+  player.type_keys("\r")
+  expect player.screen().contains("time   0.00s   best       -")
 }
 
 test "a short menu still has the levels, and the whole path of a damaged file" {
   path = "/home/{"pupil".repeat(each(1, 20))}/.local/state/jelly-bell/ghosts.json"
   var player = Player.new((80, each(12, 24)))
   player.app.storage = :damaged(path)
-  screen = player.type_keys("")
+  screen = player.screen()
   expect screen.lines().map(line => line.trim()).join("").contains(path)
   expect BuiltIn.all.all(level => screen.contains(level.title))
 }
 
 fn line_with(screen: Str, words: Str) -> Text {
   screen.lines().first_where(line => line.contains(words)) else panic("it doesn't show {words}")
-}
-
-fn Player.give_best(edit self, name: Str, ticks: Size) {
-  var ghosts = Ghosts.new()
-  _ = ghosts.offer(name, Ghost { trail: List.filled(ticks + 1, BuiltIn.gym.plan().school.start) })
-  @app.add_ghosts(ghosts)
 }
 
 test "the menu has each time to beat, and a star where the best equals or beats it" {
@@ -222,8 +216,8 @@ test "the menu has each time to beat, and a star where the best equals or beats 
     (142, "best   7.10s   to beat   7.05s"),
   )
   var player = Player.new()
-  player.give_best("infants", ticks)
-  screen = player.type_keys("")
+  player.give_best(ticks)
+  screen = player.screen()
   expect line_with(screen, "The Infants").trim().ends_with(times)
   expect line_with(screen, "Big School").trim().ends_with("best       -   to beat  14.45s")
 }
@@ -231,8 +225,8 @@ test "the menu has each time to beat, and a star where the best equals or beats 
 test "a menu of any height has the chosen level in sight, with its times" {
   var player = Player.new((each(56, 80), each(2..12)))
   for level in BuiltIn.all {
-    expect line_with(player.type_keys(""), "> {level.title}").contains("to beat")
-    _ = player.type_keys(down)
+    expect line_with(player.screen(), "> {level.title}").contains("to beat")
+    player.type_keys(down)
   }
 }
 
@@ -246,7 +240,7 @@ test "the keys of a time to beat, typed at the same ticks, get out in just that 
   built_in = each(BuiltIn.all)
   to_beat = built_in.level().to_beat
   var player = Player.new()
-  _ = player.type_keys(down.repeat(Int(built_in)) + "\r")
+  player.type_keys(down.repeat(Int(built_in)) + "\r")
   for move in to_beat.moves {
     key = match move {
       :right => right
@@ -255,10 +249,11 @@ test "the keys of a time to beat, typed at the same ticks, get out in just that 
       :jump => " "
     }
 
-    _ = player.type_keys(key, ticks: 4)
+    player.type_keys(key)
+    player.wait(4)
   }
 
-  screen = player.type_keys("")
+  screen = player.screen()
   expect screen.contains("Out in {seconds(to_beat.ticks)}!")
   expect screen.contains("That's level with the time to beat, {seconds(to_beat.ticks)}.")
 }
@@ -267,13 +262,17 @@ test "W shows the time to beat at normal speed, whatever other keys are pressed"
   built_in = each(BuiltIn.all)
   ticks = built_in.level().to_beat.ticks
   var player = Player.new()
-  expect player.type_keys(down.repeat(Int(built_in)) + "w").contains("You're watching")
+  player.type_keys(down.repeat(Int(built_in)) + "w")
+  expect player.screen().contains("You're watching")
   for now in 0..ticks {
     expect not player.attempt().has_escaped() and player.attempt().world.now == now
-    _ = player.type_keys([left, "d", " ", down, "\r", "w", up][now % 7], ticks: 1)
+    player.type_keys([left, "d", " ", down, "\r", "w", up][now % 7])
+    player.wait(1)
   }
 
-  screen = player.type_keys("\r", ticks: 5)
+  player.type_keys("\r")
+  player.wait(5)
+  screen = player.screen()
   expect player.attempt().has_escaped() and screen.contains("time {seconds(ticks).pad_start(7)}")
   expect screen.contains("You're watching") and not screen.contains("Out in")
   expect player.app.ghosts.by_level.is_empty() and player.app.storage == :up_to_date
@@ -282,50 +281,50 @@ test "W shows the time to beat at normal speed, whatever other keys are pressed"
 
 test "only P ends a pause while watching, and Esc goes to the menu" {
   var player = Player.new()
-  _ = player.type_keys("W", ticks: 10)
-  paused = player.type_keys("p{right} d", ticks: 5)
+  player.type_keys("W")
+  player.type_keys("p{right} d", at: 10)
+  player.wait(5)
+  paused = player.screen()
   expect [" 0.50s", "Paused", "You're watching"].all(words => paused.contains(words))
-  expect player.type_keys("p", ticks: 5).contains(" 0.75s")
-  expect player.type_keys(escape).contains("> The Infants")
+  player.type_keys("p")
+  player.wait(5)
+  expect player.screen().contains(" 0.75s")
+  player.type_keys(escape)
+  expect player.screen().contains("> The Infants")
 }
 
 test "my ghost runs beside what I watch, and stays my best although it's slower" {
   var player = Player.new()
-  player.give_best("infants", 500)
-  expect player.type_keys("w", ticks: 20).contains("°°")
-  expect player.type_keys("", ticks: 130).contains("best  25.00s")
+  player.give_best(500)
+  player.type_keys("w")
+  player.wait(20)
+  expect player.screen().contains("°°")
+  player.wait(130)
+  expect player.screen().contains("best  25.00s")
 }
 
 test "R turns watching into a run of my own, in which W does nothing" {
   var player = Player.new()
-  _ = player.type_keys("w", ticks: each(0, 20, 150))
-  screen = player.type_keys("rw", ticks: 5)
+  player.type_keys("w")
+  player.wait(each(0, 20, 150))
+  player.type_keys("rw")
+  player.wait(5)
+  screen = player.screen()
   expect screen.contains(BuiltIn.infants.hint) and screen.contains(" 0.00s")
-  expect not player.type_keys("{right}w", ticks: 5).contains("watching")
+  player.type_keys("{right}w")
+  player.wait(5)
+  expect not player.screen().contains("watching")
   expect player.attempt().pupil.at.x == BuiltIn.infants.plan().school.start.x + 2
-}
-
-// A player who has opened a school of their own.
-fn Player.at(plan: Str) -> Player {
-  var player = Player { ..Player.new(), app: App.new([Level.own("mine", plan_of(plan))]) }
-  _ = player.type_keys("{up}\r")
-  player
-}
-
-// Types the keys, and returns the screen when the clock shows this tick.
-fn Player.type_until(edit self, keys: Str, tick: Int) -> Text {
-  @type_keys(keys, ticks: tick - @attempt().world.now)
 }
 
 fn shows_open_door(screen: Str) -> Bool { screen.contains("D shuts the door.") }
 fn shows_shut_door(screen: Str) -> Bool { screen.contains("D opens the door.") }
 
-// Types the keys, and returns the next two times at which the floor under the porch's gate softens.
-fn Player.last_floor_softens(edit self, keys: Str) -> List<Text> {
+// Returns the next two times at which the floor under the porch's gate softens.
+fn Player.last_floor_softens(edit self) -> List<Text> {
   var times = List<Text>()
-  _ = @type_keys(keys)
   while times.size < 2 {
-    _ = @type_keys("", ticks: 1)
+    @wait(1)
     world = @attempt().world
     if world.touch(Spot { x: 9, y: 2 })?.ticks_ago == 0 { times.push(seconds(world.now)) }
   }
@@ -335,76 +334,85 @@ fn Player.last_floor_softens(edit self, keys: Str) -> List<Text> {
 
 test "a door swings shut 3 seconds after it's opened, and holds the next ring" {
   var player = Player.at(porch)
-  open = player.type_until("d", 59)
+  player.type_keys("d")
+  open = player.screen_at(59)
   expect ["time   2.95s", "┆┆"].all(words => open.contains(words)) and shows_open_door(open)
-  shut = player.type_until("", 60)
+  shut = player.screen_at(60)
   expect ["time   3.00s", "▐▌"].all(words => shut.contains(words)) and shows_shut_door(shut)
 
   player = Player.at(porch)
-  expect player.last_floor_softens("d") == ["2.00s", "8.00s"]
+  player.type_keys("d")
+  expect player.last_floor_softens() == ["2.00s", "8.00s"]
 }
 
 test "a door that has swung shut has to be squeezed through, or opened again" {
-  (first_wait, keys, second_wait, time) =
-    each((20, "", 20, "1.85s"), (60, "", 60, "5.75s"), (60, "d", 64, "4.05s"))
+  (keys, keys_at, run_at, time) =
+    each(("", 20, 20, "1.85s"), ("", 60, 60, "5.75s"), ("d", 60, 64, "4.05s"))
   var player = Player.at(porch)
-  _ = player.type_until("d", first_wait)
-  _ = player.type_until(keys, second_wait)
-  expect player.type_until(right, 120).contains("Out in {time}")
+  player.type_keys("d")
+  player.type_keys(keys, at: keys_at)
+  player.type_keys(right, at: run_at)
+  expect player.screen_at(120).contains("Out in {time}")
 }
 
 test "opening a door again gives it a whole new 3 seconds, even if it was propped" {
   (plan, first_key) = each((Text(porch), "d"), (porch.replace("D", "d"), down))
   var player = Player.at(plan)
-  _ = player.type_until(first_key, 20)
-  _ = player.type_until("d", 40)
-  expect shows_open_door(player.type_until("d", 60)) and shows_open_door(player.type_until("", 99))
-  expect shows_shut_door(player.type_until("", 100))
+  player.type_keys(first_key)
+  player.type_keys("d", at: 20)
+  player.type_keys("d", at: 40)
+  expect shows_open_door(player.screen_at(60)) and shows_open_door(player.screen_at(99))
+  expect shows_shut_door(player.screen_at(100))
 }
 
 test "a door that I shut first stays shut" {
   var player = Player.at(porch)
-  _ = player.type_until("d", 20)
-  expect shows_shut_door(player.type_keys("d"))
-  for now in 21..=200 { expect shows_shut_door(player.type_until("", now)) }
+  player.type_keys("d")
+  player.type_keys("d", at: 20)
+  expect shows_shut_door(player.screen())
+  for now in 21..=200 { expect shows_shut_door(player.screen_at(now)) }
 }
 
 test "a ring gets through a door if it's there by the tick that the door swings shut" {
   (opened, times) = each((37, ["3.00s", "8.00s"]), (38, ["3.05s", "6.00s"]))
   var player = Player.at(porch)
-  _ = player.type_until(down, opened)
-  expect player.last_floor_softens("d") == times.map(time => Text(time))
+  player.type_keys(down)
+  player.type_keys("d", at: opened)
+  expect player.last_floor_softens() == times.map(time => Text(time))
 }
 
 test "a door that's drawn open is propped, and R props it again" {
   var player = Player.at(porch.replace("D", "d"))
-  expect shows_open_door(player.type_until(down, 200))
+  player.type_keys(down)
+  expect shows_open_door(player.screen_at(200))
 
   // R comes while the count is running, or after the door has swung shut.
-  _ = player.type_until("r{down}", 20)
-  _ = player.type_until("d", 40)
-  _ = player.type_until("d", each(50, 100))
-  expect shows_open_door(player.type_keys("r{down}"))
-  expect shows_open_door(player.type_until("", 200))
+  player.type_keys("r{down}")
+  player.type_keys("d", at: 20)
+  player.type_keys("d", at: 40)
+  player.type_keys("r{down}", at: each(50, 100))
+  expect shows_open_door(player.screen())
+  expect shows_open_door(player.screen_at(200))
 }
 
 test "a pause stops a door's count" {
   var player = Player.at(porch)
-  _ = player.type_until("d", 40)
-  expect player.type_keys("p", ticks: 100).contains("time   2.00s")
+  player.type_keys("d")
+  player.type_keys("p", at: 40)
+  player.wait(100)
+  expect player.screen().contains("time   2.00s")
   expect player.attempt().world.open_doors.has(1)
-  expect shows_open_door(player.type_until("p", 59)) and shows_shut_door(player.type_until("", 60))
+  player.type_keys("p")
+  expect shows_open_door(player.screen_at(59)) and shows_shut_door(player.screen_at(60))
 }
 
 test "each door counts its own 3 seconds, however far off I am" {
   var player = Player.at("B.#.........#..\n..D.@.......D.G\n===============")
-  for (keys, tick) in [("d", 4), (right, 20), (down, 24), ("d", 25)] {
-    _ = player.type_until(keys, tick)
-  }
-
+  for (keys, at) in [("d", 0), (right, 4), (down, 20), ("d", 24)] { player.type_keys(keys, at) }
+  player.wait_until(25)
   expect player.attempt().pupil.at.x == 10
   for now in 26..100 {
-    _ = player.type_until("", now)
+    player.wait_until(now)
     doors = player.attempt().world.open_doors
     expect doors.has(1) == (now < 60) and doors.has(2) == (now < 84)
   }
@@ -412,22 +420,15 @@ test "each door counts its own 3 seconds, however far off I am" {
 
 test "a door in one of the four swings shut too" {
   var player = Player.new()
-  _ = player.type_keys("{down}{down}\r{right}", ticks: 5)
-  expect shows_open_door(player.type_until("{down}d", 64))
-  expect shows_shut_door(player.type_until("", 65))
-}
-
-// Types each set of keys when the clock shows its tick.
-fn Player.type_at(edit self, presses: [(Str, Int)]) {
-  for (keys, tick) in presses {
-    _ = @type_until("", tick)
-    _ = @type_keys(keys)
-  }
+  player.type_keys("{down}{down}\r{right}")
+  player.type_keys("{down}d", at: 5)
+  expect shows_open_door(player.screen_at(64)) and shows_shut_door(player.screen_at(65))
 }
 
 test "falling across the corner of a gate is an escape, and I and my ghost end there" {
   var player = Player.at(drop)
-  expect player.type_until(right, 40).contains("Out in 0.65s!")
+  player.type_keys(right)
+  expect player.screen_at(40).contains("Out in 0.65s!")
   gate = Spot { x: 6, y: 1 }
   expect player.attempt().pupil.at == gate
   expect player.app.ghosts.by_level.get(player.app.level().name)?.at(13) == gate
@@ -450,9 +451,10 @@ test "rising across the top of the gate is an escape, in each of the four" {
     (:big_school, "17.25s"),
   )
   var player = Player.new()
-  _ = player.type_keys(down.repeat(Int(built_in)) + "\r")
-  player.type_at(keys_into_top_of_gate(built_in))
-  expect player.type_keys("", ticks: 30).contains("Out in {time}!")
+  player.type_keys(down.repeat(Int(built_in)) + "\r")
+  for (keys, at) in keys_into_top_of_gate(built_in) { player.type_keys(keys, at) }
+  player.wait(30)
+  expect player.screen().contains("Out in {time}!")
 }
 
 const lobby = "B.#.#..\n.@D.D.G\n======="
@@ -467,23 +469,27 @@ fn Player.open_doors(self) -> List<Size> { @attempt().world.open_doors.keys().so
 test "midway between two doors, D works the one ahead" {
   (plan, ahead) = each((Text(lobby), right), (mirrored(lobby), left))
   var player = Player.at(plan)
-  player.type_at([("d", 0), (ahead, 0), (down, 4)])
-  expect shows_shut_door(player.type_until("", 7))
-  player.type_at([("d", 8)])
+  player.type_keys("d{ahead}")
+  player.type_keys(down, at: 4)
+  expect shows_shut_door(player.screen_at(7))
+  player.type_keys("d", at: 8)
   expect player.open_doors() == [1, 2]
-  player.type_at([(ahead, 12)])
-  expect player.type_until("", 80).contains("Out in 1.00s!")
+  player.type_keys(ahead, at: 12)
+  expect player.screen_at(80).contains("Out in 1.00s!")
 }
 
 test "D works the left of two doors until an arrow is pressed in this run" {
   var player = Player.at(cubicle)
-  _ = player.type_keys("d")
+  player.type_keys("d")
   expect player.open_doors() == [1]
 
-  player.type_at([("r", 0), (right, 0), (down, 4), ("d", 8), (right, 12)])
-  expect player.type_until("", 80).contains("Out in 0.90s!") and player.open_doors() == [2]
+  player.type_keys("r{right}")
+  player.type_keys(down, at: 4)
+  player.type_keys("d", at: 8)
+  player.type_keys(right, at: 12)
+  expect player.screen_at(80).contains("Out in 0.90s!") and player.open_doors() == [2]
 
-  _ = player.type_keys("rd")
+  player.type_keys("rd")
   expect player.open_doors() == [1]
 }
 
@@ -548,10 +554,12 @@ test "in any row, D and its line are for the nearest door, and then the one that
 // R can come between an escape and its save.
 test "a better ghost that turns up during a run isn't raced, but the escape is measured against it" {
   var player = Player.at(porch)
-  player.give_best(player.app.level().name, 35)
-  _ = player.type_until("rd", 4)
-  player.give_best(player.app.level().name, 17)
-  expect player.type_until(right, 30).contains("Out in 1.05s, 0.20s off your best.")
+  player.give_best(35)
+  player.type_keys("rd")
+  player.wait_until(4)
+  player.give_best(17)
+  player.type_keys(right)
+  expect player.screen_at(30).contains("Out in 1.05s, 0.20s off your best.")
   expect player.app.play?.rival?.ticks() == 35
 }
 
@@ -562,8 +570,9 @@ fn Player.top_line(edit self, columns: Int) -> Text {
 
 test "on a narrow screen, the title, the meter and the best give way to my time" {
   var player = Player.at(porch)
-  player.give_best(player.app.level().name, 35)
-  _ = player.type_until("r{down}", 11)
+  player.give_best(35)
+  player.type_keys("r{down}")
+  player.wait_until(11)
   expect player.top_line(50) == " m…   bell ██░░░░░░   time   0.55s   best   1.75s"
   expect player.top_line(40) == " time   0.55s   best   1.75s"
   expect player.top_line(30) == " time   0.55s   best   1.75s"
@@ -574,8 +583,8 @@ test "on a narrow screen, the title, the meter and the best give way to my time"
 test "at any width, the top line's parts are whole or left out, and go in their order" {
   (now, best) = (each(0, 20_000), each(none, some(Size(35)), some(20_000), some(5_000_000)))
   var player = Player.at("B@G")
-  if best is some(ticks) { player.give_best(player.app.level().name, ticks) }
-  _ = player.type_keys(down)
+  if best is some(ticks) { player.give_best(ticks) }
+  player.type_keys(down)
   for _ in 0..now { player.app.tick() }
 
   time = seconds(now)
