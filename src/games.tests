@@ -5,8 +5,8 @@ import ./keyboard { right, up }
 import ./main
 
 // Runs a scene on a machine that has the game, and these files.
-pub fn with_files(files: [(Str, [u8])], scene: fn()) {
-  scenarios.run(main.main, autostart: false, settings: ["HOME=/home/pupil"], files: files, scene)
+pub fn with_files(files: [(Str, [u8])], settings: [Str] = ["HOME=/home/pupil"], scene: fn()) {
+  scenarios.run(main.main, autostart: false, settings: settings, files: files, scene)
 }
 
 pub fn start_game(arguments: Str = "") -> HostProcess {

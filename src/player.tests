@@ -15,10 +15,17 @@ pub fn Player.new(size: (Int, Int) = (80, 24)) -> Player {
   Player { app: App.new(), session: ui.Session.new(size) }
 }
 
+// A player in the menu, who has chosen a school of their own.
+pub fn Player.choosing(plan: Str) -> Player {
+  var player = Player { ..Player.new(), app: App.new([Level.own("mine", plan_of(plan))]) }
+  player.type_keys(up)
+  player
+}
+
 // A player who has opened a school of their own.
 pub fn Player.at(plan: Str) -> Player {
-  var player = Player { ..Player.new(), app: App.new([Level.own("mine", plan_of(plan))]) }
-  player.type_keys("{up}\r")
+  var player = Player.choosing(plan)
+  player.type_keys("\r")
   player
 }
 

@@ -1,13 +1,40 @@
-// Whole games that meet a damaged ghost file. Each runs the real main on a simulated machine, with
-// a terminal of its own.
+// Where whole games save their ghosts, and what they do with a damaged ghost file.
 import json
 import server/scenarios { HostProcess, main_host, read_file, write_file }
-import ./games { press, quit, screen, start_game, with_files }
+import ./games { expect_out_in, menu, press, quit, screen, start_game, with_files }
 import ./ghosts { Ghosts }
-import ./keyboard { down, escape, right }
-import ./samples { cut_short, ghost_folder, ghost_path }
+import ./keyboard { down, escape, right, up }
+import ./samples { cut_short, ghost_folder, ghost_path, porch }
 
 with scenarios
+
+test "XDG_STATE_HOME comes before HOME" {
+  with_files([("porch.txt", porch)], () => {
+    expect_out_in("1.75s", start_game("XDG_STATE_HOME=/state porch.txt"))
+    expect read_file("/state/jelly-bell/ghosts.json") is not none
+    expect main_host().edit_disk(disk => {
+      not (disk.files.keys() + disk.folders.keys()).any(path => path.starts_with("/home/pupil/"))
+    })
+
+    expect menu(start_game("porch.txt"))[4].starts_with("porch best -")
+  })
+}
+
+test "with nowhere to save, an escape that beats all that this game knows is still a new best" {
+  with_files([("porch.txt", porch)], settings: [], () => {
+    game = start_game("porch.txt")
+    expect screen(game).contains("Can't read the ghosts: HOME: it isn't set")
+    press(game, "{up}\r{right}", 3s)
+    expect screen(game).contains("Out in 1.75s!")
+
+    press(game, "r")
+    press(game, "d{right}", 2s)
+    expect screen(game).contains("Out in 0.85s, a new best by 0.90s!")
+    expect screen(game).contains("Can't save your ghost: HOME: it isn't set")
+    expect screen(game).lines()[0].ends_with("best   0.85s") and quit(game) == 1
+    expect game.terminal_output().contains("jelly-bell: can't save your ghost: HOME: it isn't set")
+  })
+}
 
 fn escape_from_infants(game: HostProcess) {
   press(game, "\r{right}", 25ms)
@@ -47,11 +74,11 @@ test "an escape sets a damaged file aside, and is the ghost in the next game" {
     expect screen(game).contains("ghosts.damaged-1.json")
     expect read_file("{ghost_folder}/ghosts.damaged-1.json") == cut_short
     press(game, escape)
-    menu = screen(game)
-    expect menu.contains("> The Infants") and not menu.contains("ghosts") and quit(game) == 0
+    after = screen(game)
+    expect after.contains("> The Infants") and not after.contains("ghosts") and quit(game) == 0
 
     next = start_game()
-    expect screen(next) == menu and menu.count("best       -") == 3
+    expect screen(next) == after and after.count("best       -") == 3
     press(next, "\r{down}")
     expect screen(next).contains("°°")
   })

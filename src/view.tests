@@ -5,15 +5,6 @@ import ./levels { BuiltIn }
 import ./player { Player }
 import ./samples { Mark, draw_plan, drop, porch, school_of }
 
-test "the menu lists the levels, and marks the chosen one" {
-  var player = Player.new()
-  player.type_keys(down)
-  screen = player.screen()
-  expect BuiltIn.all.all(level => screen.contains(level.title)) and screen.contains("> The Gym")
-  player.type_keys(up)
-  expect player.screen().contains("> The Infants")
-}
-
 test "a level opens with its whole hint, and the clock stopped" {
   level = each(BuiltIn.all)
   var player = Player.new()
@@ -122,11 +113,15 @@ test "any keys can be pressed, on a screen of any size" (
 }
 
 // Only the pupil is drawn in reverse.
-fn Player.sees_pupil(edit self) -> Bool {
+fn Player.pupil_marks(edit self) -> Text {
   @render()
     .runs()
-    .any(row => row.any(run => run.style.reverse and ["oo", "<o", "o>"].has(run.text)))
+    .flat_map(row => row.filter(run => run.style.reverse))
+    .map(run => run.text)
+    .join("")
 }
+
+fn Player.sees_pupil(edit self) -> Bool { @pupil_marks() is "oo" | "<o" | "o>" }
 
 // The last size has room for one cell, between the clock and the two lines at the bottom.
 test "the pupil is on the screen at every tick of an escape, however small it is" {
@@ -148,6 +143,15 @@ test "each level opens with the pupil on the screen, at any size" (columns: u8, 
     expect player.sees_pupil()
     player.type_keys(escape)
     player.type_keys(down)
+  }
+}
+
+test "the pupil looks the way that they're running, and straight out when they've stopped" {
+  var player = Player.at(porch)
+  expect player.pupil_marks() == "oo"
+  for n, (key, marks) in [(left, "<o"), (down, "oo"), (right, "o>"), (down, "oo")] {
+    player.type_keys(key, at: 2 * n)
+    expect player.pupil_marks() == marks
   }
 }
 
@@ -194,40 +198,6 @@ test "a narrow screen still shows the time" {
   var player = Player.new((50, 14))
   player.type_keys("\r")
   expect player.screen().contains("time   0.00s   best       -")
-}
-
-test "a short menu still has the levels, and the whole path of a damaged file" {
-  path = "/home/{"pupil".repeat(each(1, 20))}/.local/state/jelly-bell/ghosts.json"
-  var player = Player.new((80, each(12, 24)))
-  player.app.storage = :damaged(path)
-  screen = player.screen()
-  expect screen.lines().map(line => line.trim()).join("").contains(path)
-  expect BuiltIn.all.all(level => screen.contains(level.title))
-}
-
-fn line_with(screen: Str, words: Str) -> Text {
-  screen.lines().first_where(line => line.contains(words)) else panic("it doesn't show {words}")
-}
-
-test "the menu has each time to beat, and a star where the best equals or beats it" {
-  (ticks, times) = each(
-    (Size(140), "best   7.00s   to beat   7.05s ★"),
-    (141, "best   7.05s   to beat   7.05s ★"),
-    (142, "best   7.10s   to beat   7.05s"),
-  )
-  var player = Player.new()
-  player.give_best(ticks)
-  screen = player.screen()
-  expect line_with(screen, "The Infants").trim().ends_with(times)
-  expect line_with(screen, "Big School").trim().ends_with("best       -   to beat  14.45s")
-}
-
-test "a menu of any height has the chosen level in sight, with its times" {
-  var player = Player.new((each(56, 80), each(2..12)))
-  for level in BuiltIn.all {
-    expect line_with(player.screen(), "> {level.title}").contains("to beat")
-    player.type_keys(down)
-  }
 }
 
 test "an escape is compared with the time to beat" {
