@@ -244,7 +244,7 @@ fn stroke_meter(now: Size) -> Text {
   "█".repeat(filled) + "░".repeat(width - filled)
 }
 
-fn seconds(ticks: Int) -> Text {
+pub fn seconds(ticks: Int) -> Text {
   hundredths = (tick_time * ticks).ms() / 10
   "{hundredths / 100}.{(hundredths % 100).zero_pad(2)}s"
 }

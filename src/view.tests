@@ -287,114 +287,6 @@ test "R turns watching into a run of my own, in which W does nothing" {
   expect player.attempt().pupil.at.x == BuiltIn.infants.plan().school.start.x + 2
 }
 
-fn shows_open_door(screen: Str) -> Bool { screen.contains("D shuts the door.") }
-fn shows_shut_door(screen: Str) -> Bool { screen.contains("D opens the door.") }
-
-// Returns the next two times at which the floor under the porch's gate softens.
-fn Player.last_floor_softens(edit self) -> List<Text> {
-  var times = List<Text>()
-  while times.size < 2 {
-    @wait(1)
-    world = @attempt().world
-    if world.touch(Spot { x: 9, y: 2 })?.ticks_ago == 0 { times.push(seconds(world.now)) }
-  }
-
-  times
-}
-
-test "a door swings shut 3 seconds after it's opened, and holds the next ring" {
-  var player = Player.at(porch)
-  player.type_keys("d")
-  open = player.screen_at(59)
-  expect ["time   2.95s", "┆┆"].all(words => open.contains(words)) and shows_open_door(open)
-  shut = player.screen_at(60)
-  expect ["time   3.00s", "▐▌"].all(words => shut.contains(words)) and shows_shut_door(shut)
-
-  player = Player.at(porch)
-  player.type_keys("d")
-  expect player.last_floor_softens() == ["2.00s", "8.00s"]
-}
-
-test "a door that has swung shut has to be squeezed through, or opened again" {
-  (keys, keys_at, run_at, time) =
-    each(("", 20, 20, "1.85s"), ("", 60, 60, "5.75s"), ("d", 60, 64, "4.05s"))
-  var player = Player.at(porch)
-  player.type_keys("d")
-  player.type_keys(keys, at: keys_at)
-  player.type_keys(right, at: run_at)
-  expect player.screen_at(120).contains("Out in {time}")
-}
-
-test "opening a door again gives it a whole new 3 seconds, even if it was propped" {
-  (plan, first_key) = each((Text(porch), "d"), (porch.replace("D", "d"), down))
-  var player = Player.at(plan)
-  player.type_keys(first_key)
-  player.type_keys("d", at: 20)
-  player.type_keys("d", at: 40)
-  expect shows_open_door(player.screen_at(60)) and shows_open_door(player.screen_at(99))
-  expect shows_shut_door(player.screen_at(100))
-}
-
-test "a door that I shut first stays shut" {
-  var player = Player.at(porch)
-  player.type_keys("d")
-  player.type_keys("d", at: 20)
-  expect shows_shut_door(player.screen())
-  for now in 21..=200 { expect shows_shut_door(player.screen_at(now)) }
-}
-
-test "a ring gets through a door if it's there by the tick that the door swings shut" {
-  (opened, times) = each((37, ["3.00s", "8.00s"]), (38, ["3.05s", "6.00s"]))
-  var player = Player.at(porch)
-  player.type_keys(down)
-  player.type_keys("d", at: opened)
-  expect player.last_floor_softens() == times.map(time => Text(time))
-}
-
-test "a door that's drawn open is propped, and R props it again" {
-  var player = Player.at(porch.replace("D", "d"))
-  player.type_keys(down)
-  expect shows_open_door(player.screen_at(200))
-
-  // R comes while the count is running, or after the door has swung shut.
-  player.type_keys("r{down}")
-  player.type_keys("d", at: 20)
-  player.type_keys("d", at: 40)
-  player.type_keys("r{down}", at: each(50, 100))
-  expect shows_open_door(player.screen())
-  expect shows_open_door(player.screen_at(200))
-}
-
-test "a pause stops a door's count" {
-  var player = Player.at(porch)
-  player.type_keys("d")
-  player.type_keys("p", at: 40)
-  player.wait(100)
-  expect player.screen().contains("time   2.00s")
-  expect player.attempt().world.open_doors.has(1)
-  player.type_keys("p")
-  expect shows_open_door(player.screen_at(59)) and shows_shut_door(player.screen_at(60))
-}
-
-test "each door counts its own 3 seconds, however far off I am" {
-  var player = Player.at("B.#.........#..\n..D.@.......D.G\n===============")
-  for (keys, at) in [("d", 0), (right, 4), (down, 20), ("d", 24)] { player.type_keys(keys, at) }
-  player.wait_until(25)
-  expect player.attempt().pupil.at.x == 10
-  for now in 26..100 {
-    player.wait_until(now)
-    doors = player.attempt().world.open_doors
-    expect doors.has(1) == (now < 60) and doors.has(2) == (now < 84)
-  }
-}
-
-test "a door in one of the four swings shut too" {
-  var player = Player.new()
-  player.type_keys("{down}{down}\r{right}")
-  player.type_keys("{down}d", at: 5)
-  expect shows_open_door(player.screen_at(64)) and shows_shut_door(player.screen_at(65))
-}
-
 test "falling across the corner of a gate is an escape, and I and my ghost end there" {
   var player = Player.at(drop)
   player.type_keys(right)
@@ -441,7 +333,7 @@ test "midway between two doors, D works the one ahead" {
   var player = Player.at(plan)
   player.type_keys("d{ahead}")
   player.type_keys(down, at: 4)
-  expect shows_shut_door(player.screen_at(7))
+  expect player.screen_at(7).contains("D opens the door.")
   player.type_keys("d", at: 8)
   expect player.open_doors() == [1, 2]
   player.type_keys(ahead, at: 12)

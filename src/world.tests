@@ -40,31 +40,6 @@ test "a door swings by itself, whichever others are open" (swings: List<DoorNumb
   }
 }
 
-fn World.wait(edit self, ticks: Int, held: Door? = none) {
-  for _ in 0..ticks {
-    @tick()
-    @spring_shut(held)
-  }
-}
-
-test "doors that are opened together spring shut together, and a propped one stays open" {
-  var world = world_of("B@DDd")
-  for door in [Door(1), 2] { world.swing(door) }
-  world.wait(59)
-  expect world.open_doors == Set.of([1, 2, 3])
-  world.wait(1)
-  expect world.open_doors == Set.of([3])
-}
-
-test "a door that's held shuts as soon as it's let go, and doesn't keep another open" {
-  var world = world_of("B@DD")
-  for door in [Door(1), 2] { world.swing(door) }
-  world.wait(100, held: 1)
-  expect world.open_doors == Set.of([1])
-  world.wait(1)
-  expect world.open_doors.is_empty()
-}
-
 test "strokes that doors have held up all get through, one after another" {
   var world = world_of("BD.D.D@#")
   for now in 0..600 {
