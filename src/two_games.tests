@@ -2,6 +2,7 @@
 import server/scenarios { HostProcess }
 import ./games { expect_out_in, menu, press, quit, screen, start_game, with_files }
 import ./keyboard { escape, right, up }
+import ./player { Player }
 import ./samples { porch, shed, shed_with_wall }
 
 with scenarios
@@ -91,4 +92,16 @@ test "in any order of escapes in two games, each is measured against the best th
       press(games[n], escape)
     }
   })
+}
+
+// R can come between an escape and its save.
+test "a better ghost that turns up during a run isn't raced, but the escape is measured against it" {
+  var player = Player.at(porch)
+  player.give_best(35)
+  player.type_keys("rd")
+  player.wait_until(4)
+  player.give_best(17)
+  player.type_keys(right)
+  expect player.screen_at(30).contains("Out in 1.05s, 0.20s off your best.")
+  expect player.app.play?.rival?.ticks() == 35
 }

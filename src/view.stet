@@ -177,7 +177,7 @@ fn draw_play(edit frame: Frame, app: App, play: Play) {
   picture.draw_pupil(edit frame, camera, attempt.pupil.at, play.controls.heading)
 }
 
-fn message(app: App, play: Play) -> Text {
+pub fn message(app: App, play: Play) -> Text {
   attempt = play.attempt
   if play.is_watched {
     return watching_message(app.level().to_beat.ticks, play.phase)

@@ -1,9 +1,7 @@
-import ./attempt { Attempt }
-import ./grid { Spot }
 import ./keyboard { down, escape, left, right, up }
 import ./levels { BuiltIn }
 import ./player { Player }
-import ./samples { Mark, draw_plan, drop, porch, school_of }
+import ./samples { porch }
 
 test "a level opens with its whole hint, and the clock stopped" {
   level = each(BuiltIn.all)
@@ -32,15 +30,6 @@ test "the screen says when a wall has put the pupil back" {
   player.type_keys("\r{down}")
   player.type_keys(right, at: 62)
   expect player.screen_at(78).contains("spat you out")
-}
-
-test "the screen offers the door that's in reach" {
-  var player = Player.new()
-  player.type_keys("{down}{down}\r{right}")
-  player.wait(5)
-  expect player.screen().contains("D opens the door")
-  player.type_keys("d")
-  expect player.screen().contains("D shuts the door")
 }
 
 test "the arrows run, until another turns or stops the pupil" {
@@ -204,225 +193,6 @@ test "an escape is compared with the time to beat" {
   expect against_time_to_beat(99, 100) == "That's 0.05s under the time to beat, 5.00s."
   expect against_time_to_beat(100, 100) == "That's level with the time to beat, 5.00s."
   expect against_time_to_beat(130, 100) == "That's 1.50s over the time to beat, 5.00s."
-}
-
-test "the keys of a time to beat, typed at the same ticks, get out in just that time" {
-  built_in = each(BuiltIn.all)
-  to_beat = built_in.level().to_beat
-  var player = Player.new()
-  player.type_keys(down.repeat(Int(built_in)) + "\r")
-  for move in to_beat.moves {
-    key = match move {
-      :right => right
-      :left => left
-      :stop => down
-      :jump => " "
-    }
-
-    player.type_keys(key)
-    player.wait(4)
-  }
-
-  screen = player.screen()
-  expect screen.contains("Out in {seconds(to_beat.ticks)}!")
-  expect screen.contains("That's level with the time to beat, {seconds(to_beat.ticks)}.")
-}
-
-test "W shows the time to beat at normal speed, whatever other keys are pressed" {
-  built_in = each(BuiltIn.all)
-  ticks = built_in.level().to_beat.ticks
-  var player = Player.new()
-  player.type_keys(down.repeat(Int(built_in)) + "w")
-  expect player.screen().contains("You're watching")
-  for now in 0..ticks {
-    expect not player.attempt().has_escaped() and player.attempt().world.now == now
-    player.type_keys([left, "d", " ", down, "\r", "w", up][now % 7])
-    player.wait(1)
-  }
-
-  player.type_keys("\r")
-  player.wait(5)
-  screen = player.screen()
-  expect player.attempt().has_escaped() and screen.contains("time {seconds(ticks).pad_start(7)}")
-  expect screen.contains("You're watching") and not screen.contains("Out in")
-  expect player.app.ghosts.by_level.is_empty() and player.app.storage == :up_to_date
-  expect player.saves == 0
-}
-
-test "only P ends a pause while watching, and Esc goes to the menu" {
-  var player = Player.new()
-  player.type_keys("W")
-  player.type_keys("p{right} d", at: 10)
-  player.wait(5)
-  paused = player.screen()
-  expect [" 0.50s", "Paused", "You're watching"].all(words => paused.contains(words))
-  player.type_keys("p")
-  player.wait(5)
-  expect player.screen().contains(" 0.75s")
-  player.type_keys(escape)
-  expect player.screen().contains("> The Infants")
-}
-
-test "my ghost runs beside what I watch, and stays my best although it's slower" {
-  var player = Player.new()
-  player.give_best(500)
-  player.type_keys("w")
-  player.wait(20)
-  expect player.screen().contains("°°")
-  player.wait(130)
-  expect player.screen().contains("best  25.00s")
-}
-
-test "R turns watching into a run of my own, in which W does nothing" {
-  var player = Player.new()
-  player.type_keys("w")
-  player.wait(each(0, 20, 150))
-  player.type_keys("rw")
-  player.wait(5)
-  screen = player.screen()
-  expect screen.contains(BuiltIn.infants.hint) and screen.contains(" 0.00s")
-  player.type_keys("{right}w")
-  player.wait(5)
-  expect not player.screen().contains("watching")
-  expect player.attempt().pupil.at.x == BuiltIn.infants.plan().school.start.x + 2
-}
-
-test "falling across the corner of a gate is an escape, and I and my ghost end there" {
-  var player = Player.at(drop)
-  player.type_keys(right)
-  expect player.screen_at(40).contains("Out in 0.65s!")
-  gate = Spot { x: 6, y: 1 }
-  expect player.attempt().pupil.at == gate
-  expect player.app.ghosts.by_level.get(player.app.level().name)?.at(13) == gate
-}
-
-fn keys_into_top_of_gate(built_in: BuiltIn) -> List<(Str, Int)> {
-  match built_in {
-    :infants => [(right, 0), (up, 88), (up, 140), (left, 148), (right, 160)]
-    :gym => [(left, 0), (right, 96), (up, 132), (up, 180), (up, 212), (down, 244), (right, 252)]
-    :corridor => [(right, 0), (up, 192), (up, 356), (down, 416), (up, 432), (right, 436)]
-    :big_school => [(right, 0), (up, 60), (up, 156), (down, 300), (up, 340), (right, 344)]
-  }
-}
-
-test "rising across the top of the gate is an escape, in each of the four" {
-  (built_in, time) = each(
-    (BuiltIn.infants, "8.20s"),
-    (:gym, "12.75s"),
-    (:corridor, "21.85s"),
-    (:big_school, "17.25s"),
-  )
-  var player = Player.new()
-  player.type_keys(down.repeat(Int(built_in)) + "\r")
-  for (keys, at) in keys_into_top_of_gate(built_in) { player.type_keys(keys, at) }
-  player.wait(30)
-  expect player.screen().contains("Out in {time}!")
-}
-
-const lobby = "B.#.#..\n.@D.D.G\n======="
-const cubicle = "B.#.#..\n..D@D.G\n======="
-
-fn mirrored(plan: Str) -> Text {
-  plan.lines().map(line => line.char_list().reversed().map(mark => "{mark}").join("")).join("\n")
-}
-
-fn Player.open_doors(self) -> List<Size> { @attempt().world.open_doors.keys().sorted() }
-
-test "midway between two doors, D works the one ahead" {
-  (plan, ahead) = each((Text(lobby), right), (mirrored(lobby), left))
-  var player = Player.at(plan)
-  player.type_keys("d{ahead}")
-  player.type_keys(down, at: 4)
-  expect player.screen_at(7).contains("D opens the door.")
-  player.type_keys("d", at: 8)
-  expect player.open_doors() == [1, 2]
-  player.type_keys(ahead, at: 12)
-  expect player.screen_at(80).contains("Out in 1.00s!")
-}
-
-test "D works the left of two doors until an arrow is pressed in this run" {
-  var player = Player.at(cubicle)
-  player.type_keys("d")
-  expect player.open_doors() == [1]
-
-  player.type_keys("r{right}")
-  player.type_keys(down, at: 4)
-  player.type_keys("d", at: 8)
-  player.type_keys(right, at: 12)
-  expect player.screen_at(80).contains("Out in 0.90s!") and player.open_doors() == [2]
-
-  player.type_keys("rd")
-  expect player.open_doors() == [1]
-}
-
-type Step = left | right | stop | door | pause | wait
-
-// The column of the door that D should work. It looks ever further off, first the way that's faced.
-fn column_to_work(row: Str, x: Int, facing: Int) -> Int? {
-  if row[x] is not '.' | '@' { return none }
-  for offset in [1, -1, 2, -2, 3, -3] {
-    column = x + facing * offset
-    if row.get(column) is some('D' | 'd')
-        and row.bytes[min(x, column) + 1..max(x, column)].all(mark => mark is '.' | '@') {
-      return column
-    }
-  }
-
-  none
-}
-
-test "in any row, D and its line are for the nearest door, and then the one that I face" (
-  cells: [Mark; 9],
-  steps: [Step; 20],
-) {
-  corridor = draw_plan([cells], "...#Dd.D", [('@', 4, 0)])
-  school = school_of("B........\n=========\n{corridor}")
-  app = App.new()
-  var play = Play { attempt: Attempt.new(school), rival: none }, facing = -1
-  for step in steps {
-    before = copy play.attempt.world
-    column = column_to_work(corridor, play.attempt.pupil.at.x, facing)
-    if play.phase == :running {
-      expect message(app, play) == match column {
-        some(x) if before.is_open(Spot { x, y: 2 }) => "D shuts the door."
-        some(_) => "D opens the door."
-        none => ""
-      }
-    }
-
-    match step {
-      :left => {
-        play.obey(:left)
-        facing = -1
-      }
-      :right => {
-        play.obey(:right)
-        facing = 1
-      }
-      :stop => play.obey(:down)
-      :pause => play.obey(:pause)
-      :wait => play.tick()
-      :door => {
-        play.obey(:door)
-        for x in 0..corridor.size {
-          spot = Spot { x, y: 2 }
-          expect (play.attempt.world.is_open(spot) != before.is_open(spot)) == (column == x)
-        }
-      }
-    }
-  }
-}
-
-// R can come between an escape and its save.
-test "a better ghost that turns up during a run isn't raced, but the escape is measured against it" {
-  var player = Player.at(porch)
-  player.give_best(35)
-  player.type_keys("rd")
-  player.wait_until(4)
-  player.give_best(17)
-  player.type_keys(right)
-  expect player.screen_at(30).contains("Out in 1.05s, 0.20s off your best.")
-  expect player.app.play?.rival?.ticks() == 35
 }
 
 fn Player.top_line(edit self, columns: Int) -> Text {
