@@ -6,7 +6,7 @@ import ./player { Player }
 import ./pupil { Controls }
 import ./samples { Mark, draw_plan, porch, school_of }
 import ./school { Door }
-import ./view { seconds }
+import ./times { seconds }
 import ./world { World }
 
 fn shows_open_door(screen: Str) -> Bool { screen.contains("D shuts the door.") }

@@ -5,7 +5,7 @@ import ./keyboard { down, escape, left, right, up }
 import ./levels { BuiltIn }
 import ./player { Player }
 import ./samples { ghost_path, shed }
-import ./view { seconds }
+import ./times { seconds }
 
 with scenarios
 
