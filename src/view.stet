@@ -8,9 +8,9 @@ import ./keys { command_for, escaped_keys, is_quit, run_keys, watching_keys }
 import ./menu { show_menu }
 import ./picture { Camera }
 import ./play { Phase, Play }
-import ./styles { loud, quiet, title_style }
-import ./times { best_time, padded, seconds }
-import ./world { stroke_ticks }
+import ./styles { loud, quiet }
+import ./times { seconds }
+import ./top_line { show_top_line }
 
 // How long the message stays after a wall has put the pupil back.
 const caught_message_ticks = 30
@@ -34,7 +34,10 @@ pub fn show(edit app: App) {
 
 fn show_play(app: App, play: Play) {
   world = play.attempt.world
-  ui.with_size(height: :fixed(1), children: (columns, _) => show_top_line(app, world.now, columns))
+  ui.with_size(height: :fixed(1), children: (columns, _) => {
+    show_top_line(app.level().title, world.now, app.ghosts.by_level.get(app.level().name), columns)
+  })
+
   ui.canvas((edit frame) => draw_play(edit frame, app, play))
   if play.phase == :escaped and not play.is_watched { show_storage_trouble(app) }
   if play.set_aside_as is some(name) {
@@ -52,30 +55,6 @@ fn show_play(app: App, play: Play) {
   } else {
     ui.label(run_keys, style: quiet, align: :center)
   }
-}
-
-// As the screen narrows, the title gives way, and then the meter, the wide spacing, the best, and
-// the word before the time.
-fn show_top_line(app: App, now: Size, columns: Size) {
-  meter = "bell {stroke_meter(now)}"
-  time = "time {padded(now)}"
-  best = best_time(app.ghosts.by_level.get(app.level().name))
-
-  (gap, margin) = if width_of([time, best], 3, 1) <= columns { (3, 1) } else { (1, 0) }
-  ui.row(gap: gap, padding: (margin, 0), () => {
-    if width_of(["…", meter, time, best], gap, margin) <= columns {
-      ui.label(app.level().title, style: title_style, width: :fill)
-    }
-
-    if width_of([meter, time, best], gap, margin) <= columns { ui.label(meter) }
-    ui.label(if time.size <= columns { time } else { seconds(now) }, style: Style { bold: true })
-    if width_of([time, best], gap, margin) <= columns { ui.label(best) }
-  })
-}
-
-// The columns that a row of labels takes.
-fn width_of(labels: [Str], gap: Int, margin: Int) -> Int {
-  labels.sum(label => label.char_count()) + gap * (labels.size - 1) + 2 * margin
 }
 
 fn draw_play(edit frame: Frame, app: App, play: Play) {
@@ -142,11 +121,4 @@ fn against_time_to_beat(ticks: Size, to_beat: Size) -> Text {
   }
 
   "That's {how} the time to beat, {seconds(to_beat)}."
-}
-
-// Fills up as the next stroke gets nearer.
-fn stroke_meter(now: Size) -> Text {
-  width = 8
-  filled = now % stroke_ticks * width / stroke_ticks + 1
-  "█".repeat(filled) + "░".repeat(width - filled)
 }
