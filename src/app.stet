@@ -62,6 +62,8 @@ pub fn App.new(own: [Level] = []) -> App {
 
 pub fn App.level(self) -> read Level { @levels[@chosen] }
 
+pub fn App.best(self) -> read Ghost? { @ghosts.by_level.get(@level().name) }
+
 // Takes in escapes other than that of the run that's on, which is then measured against them too.
 pub fn App.add_ghosts(edit self, ghosts: Ghosts) {
   claim is_merge(@ghosts, old @ghosts, ghosts) and @storage == old @storage
@@ -222,7 +224,7 @@ fn App.choose(edit self, step: Unit) {
 }
 
 fn App.start(edit self, is_watched: Bool = false) {
-  rival: read Ghost? = @ghosts.by_level.get(@level().name)
+  rival: read Ghost? = @best()
   @play = Play {
     attempt: Attempt.new(@level().plan.school),
     rival,

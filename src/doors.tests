@@ -1,13 +1,13 @@
 // Which door D works, and what that does to the sound. The springs are in springs.tests.
 import ./app { App }
 import ./attempt { Attempt, attempt_at, run }
+import ./caption { caption_for }
 import ./grid { Spot }
 import ./keyboard { down, left, right }
 import ./play { Play }
 import ./player { Player }
 import ./pupil { Controls }
 import ./samples { Mark, draw_plan, school_of }
-import ./view { message }
 
 test "the nearest door within three cells can be worked, but not through a wall" {
   expect attempt_at("B@..D").door_in_reach() == 1
@@ -124,7 +124,7 @@ test "in any row, D and its line are for the nearest door, and then the one that
     before = copy play.attempt.world
     column = column_to_work(corridor, play.attempt.pupil.at.x, facing)
     if play.phase == :running {
-      expect message(app, play) == match column {
+      expect caption_for(app, play).message == match column {
         some(x) if before.is_open(Spot { x, y: 2 }) => "D shuts the door."
         some(_) => "D opens the door."
         none => ""

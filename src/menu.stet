@@ -3,7 +3,7 @@ import unicode
 import extra/term_ui as ui
 import extra/tui { Style }
 import ./app { App }
-import ./caption { show_storage_trouble }
+import ./caption { show_trouble, trouble_with }
 import ./ghosts { Ghost }
 import ./keys { menu_keys }
 import ./levels { Level }
@@ -19,7 +19,7 @@ pub fn show_menu(app: App) {
     ui.spacer()
   })
 
-  show_storage_trouble(app)
+  show_trouble(trouble_with(app.storage))
   ui.label(menu_keys, style: quiet, align: :center)
 }
 
