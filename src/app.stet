@@ -27,7 +27,7 @@ pub type App {
   // Nothing that the player does loses a best escape.
   claim every method { keeps_bests(old @ghosts, @ghosts) }
 
-  // A run is in the chosen level's school, so its ghost is kept under the right name.
+  // A run is in the chosen level's school, so its ghost is kept under the right key.
   claim if @play is some(play) {
     identical(play.attempt.world.school, @levels[@chosen].plan.school)
   }
@@ -35,13 +35,13 @@ pub type App {
   // No escape is missed. Once the player is at the gate, the level's best is at least as quick.
   claim if @play is some(play) { (play.phase == :escaped) == play.attempt.has_escaped() }
   claim if @play is some(play) and play.phase == :escaped and not play.is_watched {
-    @ghosts.by_level.get(@levels[@chosen].name) is some(best)
+    @ghosts.by_level.get(@levels[@chosen].ghost_key) is some(best)
       and best.trail.size <= play.attempt.trail.size
   }
 
   // An escape that beats `other_best` is the level's best. Otherwise `other_best` is the best time.
   claim if @play is some(play) {
-    best = @ghosts.by_level.get(@levels[@chosen].name)
+    best = @ghosts.by_level.get(@levels[@chosen].ghost_key)
     if is_new_best(play) {
       best == Ghost { trail: play.attempt.trail }
     } else {
@@ -62,7 +62,7 @@ pub fn App.new(own: [Level] = []) -> App {
 
 pub fn App.level(self) -> read Level { @levels[@chosen] }
 
-pub fn App.best(self) -> read Ghost? { @ghosts.by_level.get(@level().name) }
+pub fn App.best(self) -> read Ghost? { @ghosts.by_level.get(@level().ghost_key) }
 
 // Takes in escapes other than that of the run that's on, which is then measured against them too.
 pub fn App.add_ghosts(edit self, ghosts: Ghosts) {
@@ -74,7 +74,7 @@ pub fn App.add_ghosts(edit self, ghosts: Ghosts) {
   }
 
   @ghosts.merge(ghosts)
-  if edit @play is some(play) and ghosts.by_level.get(@levels[@chosen].name) is some(ghost) {
+  if edit @play is some(play) and ghosts.by_level.get(@levels[@chosen].ghost_key) is some(ghost) {
     play.other_best = min(play.other_best else ghost.ticks(), ghost.ticks())
   }
 }
@@ -100,7 +100,7 @@ pub fn App.obey(edit self, command: Command) {
   claim if old @play is some(was) and not ends_run(command, was) {
     @play is some(play) and play.attempt.trail == was.attempt.trail and play.rival == was.rival
   } else if @play is some(play) {
-    play.attempt.world.now == 0 and play.rival == @ghosts.by_level.get(@level().name)
+    play.attempt.world.now == 0 and play.rival == @ghosts.by_level.get(@level().ghost_key)
   } else {
     true
   }
@@ -293,14 +293,16 @@ pub fn App.tick(edit self) {
       and @play is some(play)
       and not play.is_watched
       and play.attempt.has_escaped() {
-    @ghosts.by_level.get(@level().name)
-      == best_of((old @ghosts).by_level.get(@level().name), Ghost { trail: play.attempt.trail })
+    @ghosts.by_level.get(@level().ghost_key)
+      == best_of((old @ghosts).by_level.get(@level().ghost_key), Ghost {
+        trail: play.attempt.trail,
+      })
   } else {
     identical(@ghosts, old @ghosts)
   }
 
   claim every other: Text {
-    other == @level().name or @ghosts.by_level.get(other) == (old @ghosts).by_level.get(other)
+    other == @level().ghost_key or @ghosts.by_level.get(other) == (old @ghosts).by_level.get(other)
   }
 
   // A new best is due to be saved.
@@ -316,6 +318,6 @@ pub fn App.tick(edit self) {
   play.tick()
   if play.phase == :escaped and not play.is_watched {
     ghost = Ghost { trail: play.attempt.trail }
-    if @ghosts.offer(@levels[@chosen].name, ghost) { @storage = :save_due }
+    if @ghosts.offer(@levels[@chosen].ghost_key, ghost) { @storage = :save_due }
   }
 }

@@ -13,8 +13,8 @@ fn App.wait(edit self, ticks: Int) {
 }
 
 test "the menu goes round, and Enter starts the chosen level" {
-  expect app_after([:up]).level().name == "big_school"
-    and app_after([:up, :down]).level().name == "infants"
+  expect app_after([:up]).level().ghost_key == "big_school"
+    and app_after([:up, :down]).level().ghost_key == "infants"
   expect app_after([:down, :confirm]).attempt().pupil.at == BuiltIn.gym.plan().school.start
   expect app_after([:confirm, :back]).play is none
 }
@@ -67,7 +67,7 @@ test "an escape stops the clock, and Enter goes on to the next level" {
   app.wait(10)
   expect app.attempt().world.now == time
   app.obey(:confirm)
-  expect app.level().name == "gym" and app.play?.phase == :ready
+  expect app.level().ghost_key == "gym" and app.play?.phase == :ready
 }
 
 test "the best escape runs beside the next attempt, and a slower one doesn't replace it" {

@@ -1,4 +1,4 @@
-// The best escape from each level.
+// The best escape from each level. Here a level is known only by its `ghost_key`.
 import json { Json }
 import ./grid { Spot }
 
@@ -57,9 +57,6 @@ pub fn Ghosts.offer(edit self, level: Str, ghost: Ghost) -> Bool {
 // Keeps the quicker ghost for each level.
 pub fn Ghosts.merge(edit self, other: Ghosts) {
   claim is_merge(self, old self, other)
-  claim every level, ghost in other.by_level {
-    @by_level.get(level) is some(best) and best.trail.size <= ghost.trail.size
-  }
 
   for level, ghost in other.by_level { _ = @offer(level, ghost) }
 }

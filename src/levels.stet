@@ -1,18 +1,21 @@
-// The schools that there are to escape from. `School.parse` explains the marks in their plans.
+// The schools that there are to escape from. What the player calls a school is three things here:
+//
+// - A `School` is just the cells, the bell and the start, which is all that the physics needs.
+// - A `Plan` is marks that keep the rules for drawing a school, with the School that they draw.
+// - A `Level` is a line of the menu: a Plan with a title, a hint and a time to beat.
 import ./escape { Escape, Move }
 import ./fairness
 import ./plan { Plan }
 
-// A school in the menu. Its ghost is kept under `name`.
 pub type Level {
   pub readonly title: Text,
   pub readonly hint: Text,
   pub readonly signs: List<Sign>,
   pub readonly plan: Plan,
-  pub readonly name: Text,
+  pub readonly ghost_key: Text,  // what its ghost is saved under, which is often the whole plan
   pub readonly to_beat: Escape,
 }
-  claim @name == name_for(@plan)
+  claim @ghost_key == ghost_key_for(@plan)
 
 // A level that the player drew. It fails if that isn't fair.
 pub fn Level.own(title: Str, plan: Plan) -> Level {
@@ -22,7 +25,7 @@ pub fn Level.own(title: Str, plan: Plan) -> Level {
 
   to_beat = fairness.check(plan.school)
   hint = "A school of your own. The clock starts at your first move."
-  Level { title, hint, signs: [], plan, name: name_for(plan), to_beat }
+  Level { title, hint, signs: [], plan, ghost_key: ghost_key_for(plan), to_beat }
 }
 
 pub fn BuiltIn.level(self) -> Level {
@@ -32,14 +35,14 @@ pub fn BuiltIn.level(self) -> Level {
     hint: @hint,
     signs: @signs(),
     plan,
-    name: name_for(plan),
+    ghost_key: ghost_key_for(plan),
     to_beat: @to_beat(),
   }
 }
 
-// A ghost belongs to a plan's marks, so they're its name. The four keep the names that their ghosts
-// have always been saved under, which no plan can spell.
-fn name_for(plan: Plan) -> Text {
+// A ghost belongs to a plan's marks, so they're its key. The built-in plans' ghosts have always
+// been saved under their names, which no plan can spell.
+fn ghost_key_for(plan: Plan) -> Text {
   for built_in in BuiltIn.all {
     if built_in.marks() == plan.marks { return built_in.name }
   }
@@ -49,8 +52,8 @@ fn name_for(plan: Plan) -> Text {
 
 // Levels share a best if and only if they have the same marks, and then they're the same school.
 pub proof fn a_ghost_has_one_school(a: Level, b: Level) {
-  claim (a.name == b.name) == (a.plan.marks == b.plan.marks)
-  claim if a.name == b.name { identical(a.plan.school, b.plan.school) }
+  claim (a.ghost_key == b.ghost_key) == (a.plan.marks == b.plan.marks)
+  claim if a.ghost_key == b.ghost_key { identical(a.plan.school, b.plan.school) }
 }
 
 // The four that come with the game. One whose plan changes needs a new name, or it would get the

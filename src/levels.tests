@@ -55,19 +55,19 @@ test "no level loses its ghosts by being renamed unawares" {
   }
 }
 
-fn name_of(text: Str) -> Text { name_for(plan_of(text)) }
+fn key_of(text: Str) -> Text { ghost_key_for(plan_of(text)) }
 
-test "a plan with the marks of one of the four has its name, and so its ghost" {
+test "a plan with the marks of one of the four has its key, and so its ghost" {
   built_in = each(BuiltIn.all)
-  expect built_in.level().name == built_in.name
-  expect name_of(built_in.plan().marks.replace("\n", "\r\n") + "\r\n\r\n") == built_in.name
-  expect name_of(built_in.plan().marks.replace("#", ":")) != built_in.name
+  expect built_in.level().ghost_key == built_in.name
+  expect key_of(built_in.plan().marks.replace("\n", "\r\n") + "\r\n\r\n") == built_in.name
+  expect key_of(built_in.plan().marks.replace("#", ":")) != built_in.name
 }
 
 // Ghosts are saved under this, so it can't change.
-test "any other plan's name is its marks, whatever its title" {
+test "any other plan's ghost key is its marks, whatever its title" {
   level = Level.own(each("shed", "infants"), plan_of(shed))
-  expect level.name == "#B...#....\n#..@.#...G\n=========="
+  expect level.ghost_key == "#B...#....\n#..@.#...G\n=========="
 }
 
 // A tenth of the work that's allowed is about a second's.

@@ -71,6 +71,6 @@ pub fn Player.attempt(self) -> Attempt { @app.play?.attempt else panic("it's in 
 pub fn Player.give_best(edit self, ticks: Size) {
   var ghosts = Ghosts.new()
   trail = List.filled(ticks + 1, BuiltIn.gym.plan().school.start)
-  _ = ghosts.offer(@app.level().name, Ghost { trail })
+  _ = ghosts.offer(@app.level().ghost_key, Ghost { trail })
   @app.add_ghosts(ghosts)
 }

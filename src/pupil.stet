@@ -18,7 +18,7 @@ const grace_ticks = 3
 type Offset = Int where 0 <= it < cell
 type Speed = Int where -cell <= it <= cell
 pub type Rise = Int where -fall_speed <= it <= bounce_speed
-type Spring = Int where jump_speed <= it <= bounce_speed
+type LaunchSpeed = Int where jump_speed <= it <= bounce_speed
 type Grace = Int where 0 <= it <= grace_ticks + 1
 
 // `heading` is -1 for left and 1 for right.
@@ -31,9 +31,9 @@ pub type Pupil {
   across: Offset = cell / 2,  // from the cell's left edge
   height: Offset = 0,         // from its bottom
   pub readonly rise: Rise = 0,
-  footing: Grace = 0,           // ticks left in which a jump is possible
-  spring: Spring = jump_speed,  // how fast that jump would be
-  wish: Grace = 0,              // ticks left in which one is wanted
+  footing: Grace = 0,                      // ticks left in which a jump is possible
+  launch_speed: LaunchSpeed = jump_speed,  // how fast that jump would be
+  wish: Grace = 0,                         // ticks left in which one is wanted
 }
 
 pub fn Pupil.new(at: Spot) -> Pupil { Pupil { at } }
@@ -101,7 +101,7 @@ spec fn own_rise(pupil: Pupil, world: any Surroundings, controls: Controls) -> I
     return if is_on_jelly(pupil, world) { 15 } else { 9 }
   }
 
-  if pupil.footing > 1 { pupil.spring } else { pupil.rise }
+  if pupil.footing > 1 { pupil.launch_speed } else { pupil.rise }
 }
 
 spec fn is_open_at(to_x: Int, y: Int, world: any Surroundings) -> Bool {
@@ -216,13 +216,13 @@ fn Pupil.is_over_jelly(self, world: any Surroundings) -> Bool {
 fn Pupil.take_off(edit self, world: any Surroundings, jumps: Bool) {
   if @is_standing(world) {
     @footing = grace_ticks + 1
-    @spring = if @is_over_jelly(world) { bounce_speed } else { jump_speed }
+    @launch_speed = if @is_over_jelly(world) { bounce_speed } else { jump_speed }
   } else {
     @footing = max(@footing - 1, 0)
   }
 
   @wish = if jumps { grace_ticks + 1 } else { max(@wish - 1, 0) }
-  if @footing > 0 and @wish > 0 { (@rise, @footing, @wish) = (@spring, 0, 0) }
+  if @footing > 0 and @wish > 0 { (@rise, @footing, @wish) = (@launch_speed, 0, 0) }
 }
 
 // It takes a push to get into a wall, so a ring can't carry anyone into one.

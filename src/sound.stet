@@ -1,6 +1,7 @@
-// Rules 1 and 2, as the claims mean them: where a stroke's sound has got to, by any route at all.
-// Nothing here runs. It knows nothing about rings, and writes out its own numbers, so that a slip
-// in the game can't change it too.
+// Where a stroke's sound has got to, by any route at all. It's what the claims mean by the first
+// two rules in NOTES.md: that a cell softens by the quickest route, and that a door only delays the
+// sound. Nothing here runs. It knows nothing about rings, and writes out its own numbers, so that a
+// slip in the game can't change it too.
 //
 // Times are ticks since the run began, and `doors` has the doors that were open at each tick.
 import ./school { Door, School }
