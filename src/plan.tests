@@ -29,6 +29,24 @@ test "a fault is given with its line and column, if it has them" {
   expect fault_in(text) == words
 }
 
+// Each plan has the fault that's named, and some that come later in the order.
+test "of several faults, the first in their order is given" {
+  (text, words) = each(
+    ("?".repeat(101) + "\n?".repeat(30), "more than 30 lines"),
+    ("?\n??\n" + "?".repeat(101), "more than 100 marks"),
+    ("B@\n=", "isn't as long as the first"),
+    ("?é\n?", "isn't as long as the first"),
+    ("B@?", "'?' isn't a mark"),
+    ("BB?", "'?' isn't a mark"),
+    ("@@D\n..d", "no bell"),
+    ("@@D\nBBd", "a second bell"),
+    ("B.D\n..d", "no start"),
+    ("B@@", "a second start"),
+    ("B@D\n..d", "no gate"),
+  )
+  expect fault_in(text)?.contains(words) == true
+}
+
 test "doors that aren't above one another needn't agree, and there may be many gates" {
   expect fault_in("B@DdG\n....G\n..dDG") is none
 }

@@ -18,7 +18,8 @@ pub fn load(path: Path) -> Level {
   Level.own(title_of(path.display()), Plan.new(lines.map(line => line[..])))
 }
 
-// Keeps no more than it takes to judge the plan, since the file could be anything.
+// Keeps no more than it takes to judge the plan, since the file could be anything. So a line that's
+// too long even to read is reported at once, ahead of the faults that `Plan.new` finds.
 fn read_lines(path: Path) -> List<Text> {
   var reader = io.reader(path), lines = List<Text>()
   while lines.size <= max_lines {

@@ -5,7 +5,7 @@ import ./school { School }
 pub fn plan_of(text: Str) -> Plan { Plan.new(text.lines()) }
 
 // The text needn't keep all the rules for a plan, so it can do without a gate.
-pub fn school_of(text: Str) -> Frozen<School> { Frozen.of(School.parse(text)) }
+pub fn school_of(text: Str) -> Frozen<School> { Frozen.of(School.new(text.lines())) }
 
 pub const shed = "#B...#....\n#..@.#...G\n==========\n"
 

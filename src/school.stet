@@ -1,5 +1,4 @@
-// A school seen from the side, and the plan that it's drawn in.
-import ./fault { Fault }
+// A school seen from the side, and the marks that it's drawn with.
 import ./grid { Grid, Spot }
 
 // The cells of a tall door share one number.
@@ -25,20 +24,17 @@ pub fn School.tile(self, spot: Spot) -> Tile? { @tiles.at(spot.x, spot.y) }
 
 pub fn School.has_door(self) -> Bool { @tiles.rows.any(row => row.any(tile => tile is :door(_))) }
 
-// Reads a plan, which has one character for each cell, and an LF between its lines:
+pub fn is_mark(mark: u8) -> Bool { mark is '.' | '#' | ':' | '=' | 'D' | 'd' | 'B' | '@' | 'G' }
+
+// Makes a cell from each mark. It looks for no faults, since `Plan.new` has refused any.
 //
 //     .  air         #  wall         :  grille       =  floor
 //     D  shut door   d  open door    B  the bell     @  the start     G  the gate
-pub fn School.parse(plan: Str) -> School {
-  marks = plan.split('\n').map(line => line.char_list())
-  if marks.find_where(row => row.size != marks[0].size) is some(y) {
-    fail Fault { problem: :ragged, at: Spot { x: min(marks[y].size, marks[0].size), y } }
-  }
-
+pub fn School.new(lines: [Str]) -> School {
   var tiles = Grid<Tile> { rows: [] }, doors_left_open = Set<Door>(), door_count: Size = 0
-  for y, row in marks {
+  for y, line in lines {
     var cells = List<Tile>()
-    for x, mark in row {
+    for x, mark in line.bytes {
       cells.push(match mark {
         '.' | 'B' | '@' => :air
         '#' => :wall
@@ -51,26 +47,26 @@ pub fn School.parse(plan: Str) -> School {
           if mark == 'd' { doors_left_open.add(door_count) }
           :door(door_count)
         }
-        else => fail Fault { problem: :unknown_mark(mark), at: Spot { x, y } }
+        else => panic("that isn't a mark")
       })
     }
 
     tiles.rows.push(cells)
   }
 
-  bell = find_only(marks, 'B')
-  start = find_only(marks, '@')
+  [bell] = spots_of(lines, 'B') else panic("there isn't just one bell")
+  [start] = spots_of(lines, '@') else panic("there isn't just one start")
   School { tiles, bell, start, doors_left_open }
 }
 
-fn find_only(marks: [List<Char>], wanted: Char) -> Spot {
+// Returns where a mark is drawn, in reading order.
+pub fn spots_of(lines: [Str], wanted: u8) -> List<Spot> {
   var found = List<Spot>()
-  for y, row in marks {
-    for x, mark in row {
+  for y, line in lines {
+    for x, mark in line.bytes {
       if mark == wanted { found.push(Spot { x, y }) }
     }
   }
 
-  if found.get(1) is some(at) { fail Fault { problem: :repeated(wanted), at } }
-  found.first() else fail Fault { problem: :missing(wanted) }
+  found
 }
