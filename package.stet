@@ -6,7 +6,7 @@ limits src/main.stet
   may edit $HOME/.local/state/jelly-bell, $XDG_STATE_HOME/jelly-bell
   may read args
   only src/ghost_file may use files except files.read
-  only src/ghost_file, src/plan_file may use files.read
+  only src/ghost_file, src/plan_file, src/special_files may use files.read
 
 // This script plants a named pipe for the game to find.
 limits test/run.stet

@@ -3,6 +3,7 @@ import io
 import json
 import settings
 import ./ghosts { Ghosts, is_merge }
+import ./special_files
 
 // The screen stands still during a save, so it doesn't wait long for another game's.
 const longest_wait = 2s
@@ -54,10 +55,7 @@ pub fn load() -> Ghosts {
   }
 
   path = ghost_path()
-  if io.stat(path) is some(found) and found.kind is not :file | :folder {
-    fail io.error(path, :not_file)
-  }
-
+  special_files.refuse(path)
   saved = io.read(path) catch io.Error { reason: :missing, .. } { return Ghosts.new() }
   decode(saved)
 }

@@ -3,17 +3,14 @@ import io
 import printf
 import ./levels { Level }
 import ./plan { Plan, max_columns, max_lines, too_wide }
+import ./special_files
 
 // A longer line has too many characters, even if each takes four bytes.
 const max_line_bytes = 4 * max_columns + 2
 
 // Fails with a Fault if the plan is faulty or unfair.
 pub fn load(path: Path) -> Level {
-  // Reading a pipe or a device may never end.
-  if io.stat(path) is some(found) and found.kind is not :file | :folder {
-    fail io.error(path, :not_file)
-  }
-
+  special_files.refuse(path)
   lines = read_lines(path)
   Level.own(title_of(path.display()), Plan.new(lines.map(line => line[..])))
 }
