@@ -2,30 +2,27 @@
 // nothing about the screen or the clock.
 import ./attempt { Attempt, have_doors_sprung }
 import ./escape { Escape }
-import ./ghosts { Ghost, Ghosts, best_of, is_merge, keeps_bests }
+import ./ghosts { Ghost, best_of, keeps_bests }
 import ./grid { Unit }
 import ./levels { BuiltIn, Level }
 import ./play { Command, Play }
 import ./pupil { Controls }
+import ./records { Records, SaveOutcome }
 import ./school { Door }
 
 pub const tick_time = 50ms
-
-// How things stand between the ghosts here and those in the file.
-pub type Storage = up_to_date | save_due | unreadable(Text) | damaged(path: Text) | not_saved(Text)
 
 pub type App {
   pub readonly levels: List<Level>,
   pub readonly chosen: Size = 0,
   pub readonly play: Play? = none,  // none in the menu
-  pub readonly ghosts: Ghosts = Ghosts.new(),
-  pub storage: Storage = :up_to_date,
+  pub readonly records: Records,
 }
   claim @chosen < @levels.size
   claim every method { identical(@levels, old @levels) }
 
   // Nothing that the player does loses a best escape.
-  claim every method { keeps_bests(old @ghosts, @ghosts) }
+  claim every method { keeps_bests(old @records.ghosts, @records.ghosts) }
 
   // A run is in the chosen level's school, so its ghost is kept under the right key.
   claim if @play is some(play) {
@@ -35,52 +32,40 @@ pub type App {
   // No escape is missed. Once the player is at the gate, the level's best is at least as quick.
   claim if @play is some(play) { (play.phase == :escaped) == play.attempt.has_escaped() }
   claim if @play is some(play) and play.phase == :escaped and not play.is_watched {
-    @ghosts.by_level.get(@levels[@chosen].ghost_key) is some(best)
+    @records.ghosts.by_level.get(@levels[@chosen].ghost_key) is some(best)
       and best.trail.size <= play.attempt.trail.size
   }
 
   // An escape that beats `other_best` is the level's best. Otherwise `other_best` is the best time.
   claim if @play is some(play) {
-    best = @ghosts.by_level.get(@levels[@chosen].ghost_key)
-    if is_new_best(play) {
+    best = @records.ghosts.by_level.get(@levels[@chosen].ghost_key)
+    if is_new_best(play, @records.other_best) {
       best == Ghost { trail: play.attempt.trail }
     } else {
-      best?.ticks() == play.other_best
+      best?.ticks() == @records.other_best
     }
   }
 
-spec fn is_new_best(play: Play) -> Bool {
+spec fn is_new_best(play: Play, other_best: Size?) -> Bool {
   play.phase == :escaped
     and not play.is_watched
-    and not (play.other_best is some(ticks) and ticks <= play.attempt.world.now)
+    and not (other_best is some(ticks) and ticks <= play.attempt.world.now)
 }
 
 // The player's own levels follow the four.
-pub fn App.new(own: [Level] = []) -> App {
-  App { levels: BuiltIn.all.map(built_in => built_in.level()) + own }
+pub fn App.new(own: [Level] = [], take records: Records = Records.new()) -> App {
+  App { levels: BuiltIn.all.map(built_in => built_in.level()) + own, records }
 }
 
 pub fn App.level(self) -> read Level { @levels[@chosen] }
 
-pub fn App.best(self) -> read Ghost? { @ghosts.by_level.get(@level().ghost_key) }
+pub fn App.best(self) -> read Ghost? { @records.best(@level()) }
 
-// Takes in escapes other than that of the run that's on, which is then measured against them too.
-pub fn App.add_ghosts(edit self, ghosts: Ghosts) {
-  claim is_merge(@ghosts, old @ghosts, ghosts) and @storage == old @storage
-
+pub fn App.note_save(edit self, outcome: SaveOutcome) {
   // The run goes on as it was, against the same ghost.
-  claim if old @play is some(was) {
-    @play is some(play) and identical(play, Play { ..was, other_best: play.other_best })
-  }
+  claim identical(@play, old @play) and @chosen == old @chosen
 
-  @ghosts.merge(ghosts)
-  if edit @play is some(play) and ghosts.by_level.get(@levels[@chosen].ghost_key) is some(ghost) {
-    play.other_best = min(play.other_best else ghost.ticks(), ghost.ticks())
-  }
-}
-
-pub fn App.note_set_aside(edit self, name: Str) {
-  if edit @play is some(play) { play.set_aside_as = name }
+  @records.note_save(@levels[@chosen], outcome)
 }
 
 pub fn App.is_running(self) -> Bool { @play?.phase == :running }
@@ -93,14 +78,14 @@ spec fn ends_run(command: Command, play: Play) -> Bool {
 }
 
 pub fn App.obey(edit self, command: Command) {
-  claim identical(@ghosts, old @ghosts) and @storage == old @storage
+  claim identical(@records.ghosts, old @records.ghosts) and @records.storage == old @records.storage
 
   // A run is given up only by Esc or R, or by Enter at its end. Any other key leaves its trail and
   // its rival alone, and a new run is against the best.
   claim if old @play is some(was) and not ends_run(command, was) {
     @play is some(play) and play.attempt.trail == was.attempt.trail and play.rival == was.rival
   } else if @play is some(play) {
-    play.attempt.world.now == 0 and play.rival == @ghosts.by_level.get(@level().ghost_key)
+    play.attempt.world.now == 0 and play.rival == @records.ghosts.by_level.get(@level().ghost_key)
   } else {
     true
   }
@@ -224,11 +209,10 @@ fn App.choose(edit self, step: Unit) {
 }
 
 fn App.start(edit self, is_watched: Bool = false) {
-  rival: read Ghost? = @best()
+  @records.begin_run(@levels[@chosen])
   @play = Play {
     attempt: Attempt.new(@level().plan.school),
-    rival,
-    other_best: rival?.ticks(),
+    rival: @best(),
     is_watched,
     phase: if is_watched { :running } else { :ready },
   }
@@ -285,7 +269,7 @@ pub fn App.tick(edit self) {
   claim @play?.phase == (old @play)?.phase or ((old self).is_running() and @play?.phase == :escaped)
 
   // Watching never counts as an escape, and saves nothing.
-  claim if @is_watching() { identical(@ghosts, old @ghosts) and @storage == old @storage }
+  claim if @is_watching() { identical(@records, old @records) }
 
   // The player's run that has just reached the gate is offered as its level's ghost, and nothing
   // else is.
@@ -293,20 +277,21 @@ pub fn App.tick(edit self) {
       and @play is some(play)
       and not play.is_watched
       and play.attempt.has_escaped() {
-    @ghosts.by_level.get(@level().ghost_key)
-      == best_of((old @ghosts).by_level.get(@level().ghost_key), Ghost {
+    @records.ghosts.by_level.get(@level().ghost_key)
+      == best_of((old @records.ghosts).by_level.get(@level().ghost_key), Ghost {
         trail: play.attempt.trail,
       })
   } else {
-    identical(@ghosts, old @ghosts)
+    identical(@records, old @records)
   }
 
   claim every other: Text {
-    other == @level().ghost_key or @ghosts.by_level.get(other) == (old @ghosts).by_level.get(other)
+    other == @level().ghost_key
+      or @records.ghosts.by_level.get(other) == (old @records.ghosts).by_level.get(other)
   }
 
   // A new best is due to be saved.
-  claim @storage == :save_due or (identical(@ghosts, old @ghosts) and @storage == old @storage)
+  claim @records.storage == :save_due or identical(@records, old @records)
 
   edit play = @play else return
   if play.phase != :running { return }
@@ -317,7 +302,6 @@ pub fn App.tick(edit self) {
 
   play.tick()
   if play.phase == :escaped and not play.is_watched {
-    ghost = Ghost { trail: play.attempt.trail }
-    if @ghosts.offer(@levels[@chosen].ghost_key, ghost) { @storage = :save_due }
+    @records.offer(@levels[@chosen], Ghost { trail: play.attempt.trail })
   }
 }

@@ -90,7 +90,7 @@ test "an attempt that's given up leaves no ghost" {
   var app = app_after([:confirm, :right])
   app.wait(10)
   app.obey(:restart)
-  expect app.ghosts.by_level.is_empty()
+  expect app.records.ghosts.by_level.is_empty()
 }
 
 fn own(text: Str) -> Level { Level.own("mine", plan_of(text)) }

@@ -1,10 +1,11 @@
 // The lines of words at the foot of the screen.
 import extra/term_ui as ui
 import extra/tui { Style }
-import ./app { App, Storage }
+import ./app { App }
 import ./attempt { Attempt }
 import ./keys { escaped_keys, run_keys, watching_keys }
 import ./play { Phase, Play }
+import ./records { Records, Storage }
 import ./styles { loud, quiet }
 import ./times { seconds }
 
@@ -30,8 +31,8 @@ pub fn caption_for(app: App, play: Play) -> Caption {
     :paused => Caption { message: "Paused. Press P to go on." }
     :running => Caption { message: running_message(play.attempt) }
     :escaped => Caption {
-      trouble: trouble_with(app.storage),
-      message: escaped_message(now, play.other_best, app.storage),
+      trouble: trouble_with(app.records.storage),
+      message: escaped_message(now, app.records),
       result: against_time_to_beat(now, to_beat),
       keys: escaped_keys,
     }
@@ -41,7 +42,7 @@ pub fn caption_for(app: App, play: Play) -> Caption {
 pub fn show_caption(app: App, play: Play) {
   caption = caption_for(app, play)
   show_trouble(caption.trouble)
-  if play.set_aside_as is some(name) {
+  if app.records.set_aside_as is some(name) {
     ui.text("The damaged ghost file is now {name}.", align: :center)
   }
 
@@ -88,9 +89,10 @@ fn running_message(attempt: Attempt) -> Text {
   }
 }
 
-fn escaped_message(ticks: Size, other_best: Size?, storage: Storage) -> Text {
-  if storage == :save_due { return "" }  // The save may find another game's better escape.
-  "{verdict(ticks, other_best)} R races your ghost, Enter goes on."
+fn escaped_message(ticks: Size, records: Records) -> Text {
+  // The save may find another game's better escape.
+  if records.storage == :save_due { return "" }
+  "{verdict(ticks, records.other_best)} R races your ghost, Enter goes on."
 }
 
 fn verdict(ticks: Size, best: Size?) -> Text {

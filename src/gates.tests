@@ -18,7 +18,7 @@ test "falling across the corner of a gate is an escape, and I and my ghost end t
   expect player.screen_at(40).contains("Out in 0.65s!")
   gate = Spot { x: 6, y: 1 }
   expect player.attempt().pupil.at == gate
-  expect player.app.ghosts.by_level.get(player.app.level().ghost_key)?.at(13) == gate
+  expect player.app.records.ghosts.by_level.get(player.app.level().ghost_key)?.at(13) == gate
 }
 
 fn keys_into_top_of_gate(built_in: BuiltIn) -> List<(Str, Int)> {

@@ -14,6 +14,7 @@ import ./ghost_file
 import ./ghosts { is_merge, keeps_bests }
 import ./levels { Level }
 import ./plan_file
+import ./records { Records, SaveOutcome }
 import ./view
 
 // Escape a school whose bell turns its walls and floors to jelly.
@@ -48,35 +49,31 @@ fn load_plans(files: [cli.File]) -> List<Level>? {
   if is_any_refused { none } else { levels }
 }
 
-fn load_ghosts(edit app: App) {
-  app.add_ghosts(ghost_file.load()) catch e {
-    app.storage = match e {
+fn load_records() -> Records {
+  Records.new(ghosts: ghost_file.load()) catch e {
+    Records.new(match e {
       ghost_file.Damaged(file) => :damaged(file.path)
       io.Error(reason) => :unreadable("{reason}")
       settings.Invalid(reason) => :unreadable("{reason}")
-    }
+    })
   }
 }
 
 // The game goes on after a failure. The next save is at the next best escape, or at the end.
 fn save_ghosts(edit app: App) {
-  claim keeps_bests(old app.ghosts, app.ghosts)
-  claim before ghost_file.save(ghosts) { identical(ghosts, old app.ghosts) }
-  claim every ghost_file.save returned saved { is_merge(app.ghosts, old app.ghosts, saved.found) }
+  claim keeps_bests(old app.records.ghosts, app.records.ghosts)
+  claim before ghost_file.save(ghosts) { identical(ghosts, old app.records.ghosts) }
+  claim every ghost_file.save returned saved {
+    is_merge(app.records.ghosts, old app.records.ghosts, saved.found)
+  }
+
   claim if ghost_file.save returned _ {
-    app.storage == :up_to_date
+    app.records.storage == :up_to_date
   } else {
-    app.storage is :not_saved(_)
+    app.records.storage is :not_saved(_)
   }
 
-  saved = ghost_file.save(app.ghosts) catch e {
-    app.storage = :not_saved("{e}")
-    return
-  }
-
-  app.storage = :up_to_date
-  app.add_ghosts(saved.found)
-  if saved.set_aside_as is some(name) { app.note_set_aside(name) }
+  app.note_save(SaveOutcome.saved(ghost_file.save(app.records.ghosts)) catch e { :failed("{e}") })
 }
 
 // Takes over the terminal, runs the view until it ends, and then puts the terminal back.
@@ -89,7 +86,7 @@ fn run_on_screen(edit app: App) -> ui.Ending {
     // `ui.run` would copy every ring and the whole trail, twice a tick.
     ui.run_without_undo(options, (edit provider) => with ui.View = edit provider {
       view.show(edit app)
-      if app.storage == :save_due and ui.after("save", 1ms) { save_ghosts(edit app) }
+      if app.records.storage == :save_due and ui.after("save", 1ms) { save_ghosts(edit app) }
     })
   })
 
@@ -105,24 +102,24 @@ pub fn main() -> u8 {
   }
 
   options = cli.read<Options>("jelly-bell") catch e { return cli.report(e) }
-  var app = App.new(load_plans(options.plans) else return 2)
-  load_ghosts(edit app)
+  own_levels = load_plans(options.plans) else return 2
+  var app = App.new(own_levels, load_records())
   ending = run_on_screen(edit app) catch e {
     return io.report(1, "jelly-bell: can't use the terminal: {e}")
   }
 
-  if app.storage is :save_due | :not_saved(_) { save_ghosts(edit app) }
+  if app.records.storage is :save_due | :not_saved(_) { save_ghosts(edit app) }
   report_ending(app, ending)
 }
 
 // Returns the exit code.
 fn report_ending(app: App, ending: ui.Ending) -> u8 {
   // Even an escape at the very moment of quitting has had its save.
-  proved require app.storage != :save_due
+  proved require app.records.storage != :save_due
 
-  claim if app.storage is :not_saved(_) { result == 1 }
+  claim if app.records.storage is :not_saved(_) { result == 1 }
 
-  if app.storage is :not_saved(reason) {
+  if app.records.storage is :not_saved(reason) {
     return io.report(1, "jelly-bell: can't save your ghost: {system.unquoted_line(reason)}")
   }
 

@@ -19,7 +19,7 @@ pub fn show_menu(app: App) {
     ui.spacer()
   })
 
-  show_trouble(trouble_with(app.storage))
+  show_trouble(trouble_with(app.records.storage))
   ui.label(menu_keys, style: quiet, align: :center)
 }
 
@@ -37,7 +37,7 @@ fn show_banner() {
 const usual_title_width = 20
 
 fn show_levels(app: App, columns: Size, rows: Size) {
-  times = app.levels.map(level => times_of(level, app.ghosts.by_level.get(level.ghost_key)))
+  times = app.levels.map(level => times_of(level, app.records.best(level)))
   times_width = times.map(text => text.char_count()).max() else 0
   widest_title = app.levels.map(level => unicode.display_width(level.title)).max() else 0
 

@@ -1,6 +1,7 @@
 import ./keyboard { down, escape, left, right, up }
 import ./levels { BuiltIn }
 import ./player { Player }
+import ./records { Records }
 import ./samples { porch }
 
 fn line_with(screen: Str, words: Str) -> Text {
@@ -46,7 +47,7 @@ test "the menu lists the levels, and marks the chosen one" {
 test "a short menu still has the levels, and the whole path of a damaged file" {
   path = "/home/{"pupil".repeat(each(1, 20))}/.local/state/jelly-bell/ghosts.json"
   var player = Player.new((80, each(12, 24)))
-  player.app.storage = :damaged(path)
+  player.app = App.new(records: Records.new(:damaged(path)))
   screen = player.screen()
   expect screen.lines().map(line => line.trim()).join("").contains(path)
   expect BuiltIn.all.all(level => screen.contains(level.title))

@@ -12,11 +12,9 @@ pub type Phase = ready | running | paused | escaped
 pub data Play {
   attempt: Attempt,
   rival: Ghost?,             // the best escape when this attempt began
-  other_best: Size? = none,  // the ticks of the quickest escape that's known, apart from this one
   is_watched: Bool = false,  // the keys are those of the time to beat, and not the player's
   phase: Phase = :ready,
   controls: Controls = Controls {},
-  set_aside_as: Text? = none,  // the new name of a damaged ghost file that this escape's save found
 }
 
 // Any move starts the clock, or starts it again.

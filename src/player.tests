@@ -3,6 +3,7 @@ import extra/term_ui as ui
 import extra/tui { Frame }
 import ./app { App, tick_time }
 import ./attempt { Attempt }
+import ./ghost_file { Saved }
 import ./ghosts { Ghost, Ghosts }
 import ./keyboard { up }
 import ./levels { BuiltIn, Level }
@@ -61,16 +62,19 @@ pub fn Player.screen_at(edit self, tick: Int) -> Text {
 pub fn Player.render(edit self) -> Frame {
   @session.render((edit provider) => with ui.View = edit provider {
     view.show(edit @app)
-    if @app.storage == :save_due { (@app.storage, @saves) = (:up_to_date, @saves + 1) }
+    if @app.records.storage == :save_due {
+      @app.note_save(:saved(Saved { found: Ghosts.new() }))
+      @saves += 1
+    }
   })
 }
 
 pub fn Player.attempt(self) -> Attempt { @app.play?.attempt else panic("it's in the menu") }
 
-// Gives the chosen level a best, as if another game had saved it.
+// Gives the chosen level a best, as if a save had found another game's.
 pub fn Player.give_best(edit self, ticks: Size) {
   var ghosts = Ghosts.new()
   trail = List.filled(ticks + 1, BuiltIn.gym.plan().school.start)
   _ = ghosts.offer(@app.level().ghost_key, Ghost { trail })
-  @app.add_ghosts(ghosts)
+  @app.note_save(:saved(Saved { found: ghosts }))
 }

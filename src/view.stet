@@ -13,9 +13,10 @@ import ./top_line { show_top_line }
 // This runs again after every key or timer, so the state changes only inside a handler.
 pub fn show(edit app: App) {
   // No key or tick loses a best escape, or forgets that one has to be saved.
-  claim keeps_bests(old app.ghosts, app.ghosts)
-  claim app.storage == :save_due
-    or (identical(app.ghosts, old app.ghosts) and app.storage == old app.storage)
+  claim keeps_bests(old app.records.ghosts, app.records.ghosts)
+  claim app.records.storage == :save_due
+    or (identical(app.records.ghosts, old app.records.ghosts)
+      and app.records.storage == old app.records.storage)
 
   ui.intercept_keys(event => {
     :key(key, :plain) = event else return false

@@ -48,7 +48,7 @@ test "W shows the time to beat at normal speed, whatever other keys are pressed"
   screen = player.screen()
   expect player.attempt().has_escaped() and screen.contains("time {seconds(ticks).pad_start(7)}")
   expect screen.contains("You're watching") and not screen.contains("Out in")
-  expect player.app.ghosts.by_level.is_empty() and player.app.storage == :up_to_date
+  expect player.app.records.ghosts.by_level.is_empty() and player.app.records.storage == :up_to_date
   expect player.saves == 0
 }
 
