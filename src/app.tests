@@ -1,3 +1,4 @@
+import ./attempt { Attempt }
 import ./samples { plan_of, shed, shed_with_wall }
 
 fn app_after(commands: [Command]) -> App {

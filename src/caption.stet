@@ -22,7 +22,7 @@ pub data Caption {
 // Chooses the words by whether the player is watching, running or out.
 pub fn caption_for(app: App, play: Play) -> Caption {
   (now, to_beat) = (play.attempt.world.now, app.level().to_beat.ticks)
-  if play.is_watched {
+  if play.is_watched() {
     return Caption { message: watching_message(to_beat, play.phase), keys: watching_keys }
   }
 

@@ -1,6 +1,6 @@
 // Which door D works, and what that does to the sound. The springs are in springs.tests.
 import ./app { App }
-import ./attempt { Attempt, attempt_at, run }
+import ./attempt { attempt_at, run }
 import ./caption { caption_for }
 import ./grid { Spot }
 import ./keyboard { down, left, right }
@@ -119,7 +119,7 @@ test "in any row, D and its line are for the nearest door, and then the one that
   corridor = draw_plan([cells], "...#Dd.D", [('@', 4, 0)])
   school = school_of("B........\n=========\n{corridor}")
   app = App.new()
-  var play = Play { attempt: Attempt.new(school), rival: none }, facing = -1
+  var play = Play.new(school), facing = -1
   for step in steps {
     before = copy play.attempt.world
     column = column_to_work(corridor, play.attempt.pupil.at.x, facing)

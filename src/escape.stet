@@ -1,5 +1,4 @@
 // A way from the start to the gate, as the keys that a person would press.
-import ./attempt { Attempt }
 import ./play { Command, Play }
 import ./school { School }
 
@@ -26,7 +25,7 @@ pub fn Escape.key_at(self, now: Size) -> Command? {
 
 // Presses the keys in a run like any other, and returns whether that's out in just this time.
 pub fn Escape.is_real(self, school: Frozen<School>) -> Bool {
-  var play = Play { attempt: Attempt.new(school), rival: none }
+  var play = Play.new(school)
   for now in 0..@ticks {
     if @key_at(now) is some(key) { play.obey(key) }
     play.tick()
