@@ -27,7 +27,8 @@
 ### The clock
 - Times are counted in ticks, so a slow terminal slows the game and costs no time.
 - The bell waits with the clock for my first move, and P does nothing until then.
-- Any move ends a pause, unless I'm watching. A watched pupil waits at the gate until R, Esc or Q.
+- Any move ends a pause in my own run. While I watch, only P, R, Esc and Q do anything, and the
+  pupil waits at the gate.
 
 ### Sound and doors
 - Sound takes 4 ticks to the next cell, and 6 to a diagonal one. A cell hears each stroke once, so a
@@ -63,7 +64,7 @@
 - A game looks for other games' bests only as it starts, and as it saves an escape that beats the
   best that it knows. The ghost that I race doesn't change during a run.
 - A ghost is saved under its plan's marks, or under a built-in school's name if the marks are that
-  school's.
+  school's. Bests for schools that aren't in the menu are kept.
 - An old best is kept even if the physics have changed since, so its ghost may run through a door
   that's now shut, or through a gate.
 - A ghost file that can't be opened, or is a folder, a named pipe or a device, is reported and never
