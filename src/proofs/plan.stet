@@ -9,9 +9,5 @@ proof fn joining_keeps_lines(lines: [[u8]]) {
   claim lines.join("\n").parts('\n') == lines
   claim if (any line in lines { line.has('G') }) { lines.join("\n").has('G') }
 
-  parts_one(lines[lines.size - 1], '\n')
-  if lines.size > 1 {
-    joining_keeps_lines(lines[..lines.size - 1])
-    parts_join(lines[..lines.size - 1].join("\n"), '\n', lines[lines.size - 1])
-  }
+  if lines.size > 1 { joining_keeps_lines(lines[..lines.size - 1]) }
 }
