@@ -31,6 +31,9 @@ pub fn is_mark(mark: u8) -> Bool { mark is '.' | '#' | ':' | '=' | 'D' | 'd' | '
 //     .  air         #  wall         :  grille       =  floor
 //     D  shut door   d  open door    B  the bell     @  the start     G  the gate
 pub fn School.new(lines: [Str]) -> School {
+  require lines.all(line => line.bytes.all(mark => is_mark(mark)))
+  require spots_of(lines, 'B').size == 1 and spots_of(lines, '@').size == 1
+
   var tiles = Grid<Tile> { rows: [] }, doors_left_open = Set<Door>(), door_count: Size = 0
   for y, line in lines {
     var cells = List<Tile>()
@@ -54,9 +57,7 @@ pub fn School.new(lines: [Str]) -> School {
     tiles.rows.push(cells)
   }
 
-  [bell] = spots_of(lines, 'B') else panic("there isn't just one bell")
-  [start] = spots_of(lines, '@') else panic("there isn't just one start")
-  School { tiles, bell, start, doors_left_open }
+  School { tiles, bell: spots_of(lines, 'B')[0], start: spots_of(lines, '@')[0], doors_left_open }
 }
 
 // Returns where a mark is drawn, in reading order.
